@@ -28,6 +28,10 @@ pub fn Diagram.crossing_count(self) -> Int { @passes.size / 2 }
 // What a silhouette would show: which passes meet, but not which is on top.
 pub fn Diagram.outline(self) -> List<Int> { @passes.map(pass => pass.partner) }
 
+pub fn Diagram.mirrored(self) -> Diagram {
+  Diagram { passes: @passes.map(pass => Pass { ..pass, is_over: not pass.is_over }) }
+}
+
 // Adds a crossing whose passes end up at `first` and `second`.
 pub fn Diagram.with_crossing(self, first: Int, second: Int, is_first_over: Bool) -> Diagram {
   require 0 <= first < second < @passes.size + 2
