@@ -1,0 +1,63 @@
+// A cord's shape is a string of beads. A place along it is a number such as 3.5, which is halfway
+// from the fourth bead to the fifth.
+import ./point { Point }
+
+// The usual distance from one bead to the next.
+pub const spacing = 20.0
+
+pub fn place(beads: [Point], along: F64) -> Point {
+  link = along.floor().to_int_clamped(0, beads.size - 2)
+  beads[link].toward(beads[link + 1], along - F64(link))
+}
+
+pub fn length(beads: [Point]) -> F64 {
+  var total = 0.0
+  for at in 1..beads.size { total += beads[at - 1].distance(beads[at]) }
+  total
+}
+
+// Spreads `count` beads evenly along the same line, with the same two ends.
+pub fn restrung(beads: [Point], count: Int) -> List<Point> {
+  step = length(beads) / F64(count - 1)
+  var spread: List<Point> = [beads[0]]
+  var ahead = step
+  for at in 1..beads.size {
+    link = beads[at - 1].distance(beads[at])
+    while ahead < link and spread.size < count - 1 {
+      spread.push(beads[at - 1].toward(beads[at], ahead / link))
+      ahead += step
+    }
+
+    ahead -= link
+  }
+
+  spread.push(beads[beads.size - 1])
+  spread
+}
+
+// Strings beads at the usual spacing along a smooth curve through the guides.
+pub fn through(guides: [Point]) -> List<Point> {
+  var fine = guides.list()
+  for _ in 0..3 { fine = subdivided(fine) }
+  restrung(fine, (length(fine) / spacing).round().to_int_clamped(1, 10_000) + 1)
+}
+
+// The four-point scheme, which puts a new point between each two and bulges it as a curve would.
+fn subdivided(points: [Point]) -> List<Point> {
+  var finer: List<Point> = [points[0]]
+  for at in 1..points.size {
+    middle = points[at - 1].toward(points[at], 0.5)
+    outer = points[max(at - 2, 0)].toward(points[min(at + 1, points.size - 1)], 0.5)
+    finer.push(middle.toward(outer, -0.125))
+    finer.push(points[at])
+  }
+
+  finer
+}
+
+// The shape that's `share` of the way from one to another, with each bead going in a straight line.
+pub fn between(from: [Point], to: [Point], share: F64) -> List<Point> {
+  require from.size == to.size
+
+  List.filled_by(from.size, at => from[at].toward(to[at], share))
+}
