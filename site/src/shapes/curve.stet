@@ -42,17 +42,26 @@ pub fn through(guides: [Point]) -> List<Point> {
   restrung(fine, (length(fine) / spacing).round().to_int_clamped(1, 10_000) + 1)
 }
 
-// The four-point scheme, which puts a new point between each two and bulges it as a curve would.
+// Puts a new point between each two, and bulges it as a curve through them would.
 fn subdivided(points: [Point]) -> List<Point> {
   var finer: List<Point> = [points[0]]
   for at in 1..points.size {
-    middle = points[at - 1].toward(points[at], 0.5)
-    outer = points[max(at - 2, 0)].toward(points[min(at + 1, points.size - 1)], 0.5)
-    finer.push(middle.toward(outer, -0.125))
+    turn = heading(points, at - 1).minus(heading(points, at))
+    bulge = turn.times(points[at - 1].distance(points[at]) / 8.0)
+    finer.push(points[at - 1].toward(points[at], 0.5).plus(bulge))
     finer.push(points[at])
   }
 
   finer
+}
+
+// The way that the cord is going at a bead.
+pub fn heading(beads: [Point], at: Int) -> Point {
+  link_before = max(at, 1)
+  link_after = min(at + 1, beads.size - 1)
+  before = beads[link_before].minus(beads[link_before - 1]).unit()
+  after = beads[link_after].minus(beads[link_after - 1]).unit()
+  before.plus(after).unit()
 }
 
 // The shape that's `share` of the way from one to another, with each bead going in a straight line.

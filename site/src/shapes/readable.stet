@@ -1,0 +1,77 @@
+// What a shape has to be like for every crossing to be plain to see.
+import ./crossings { Crossing, crossings }
+import ./point { Point }
+
+pub const table_width = 1000.0
+pub const table_height = 640.0
+
+// The cord's two ends stay on these lines, and all the rest of it stays between them. So a loop can
+// never slip over an end, which would be a way to untie a knot.
+pub const left_end = 110.0
+pub const right_end = 850.0
+
+pub const cord_width = 12.0
+
+// A strand that goes under is hidden for this far on each side of the one on top.
+pub const gap_width = 6.0
+
+const least_crossing_distance = 48.0
+const least_crossing_sine = 0.65  // About 40 degrees.
+const least_strand_distance = 31.0
+const least_bend_cosine = 0.7  // About 45 degrees at one bead.
+const table_margin = 14.0
+
+// Two strands can't help being close for this many beads each side of their crossing.
+const crossing_reach = 3.0
+
+pub fn is_readable(beads: [Point]) -> Bool {
+  found = crossings(beads)
+  is_on_table(beads) and is_smooth(beads) and are_distinct(found) and keeps_clear(beads, found)
+}
+
+fn is_on_table(beads: [Point]) -> Bool {
+  if beads.size < 2 or beads[0].x != left_end or beads[beads.size - 1].x != right_end {
+    return false
+  }
+
+  beads[1..beads.size - 1].all(bead => {
+    left_end < bead.x < right_end and table_margin <= bead.y <= table_height - table_margin
+  })
+}
+
+fn is_smooth(beads: [Point]) -> Bool {
+  for at in 2..beads.size {
+    (before, after) = (beads[at - 1].minus(beads[at - 2]), beads[at].minus(beads[at - 1]))
+    if not (before.unit().dot(after.unit()) >= least_bend_cosine) { return false }
+  }
+
+  true
+}
+
+// Three strands through one spot would be three crossings at no distance from each other.
+fn are_distinct(found: [Crossing]) -> Bool {
+  for n, one in found {
+    if one.sine < least_crossing_sine { return false }
+    if found[..n].any(other => one.spot.distance(other.spot) < least_crossing_distance) {
+      return false
+    }
+  }
+
+  true
+}
+
+// Strands that come close without crossing would look as if they might.
+fn keeps_clear(beads: [Point], found: [Crossing]) -> Bool {
+  for second in 0..beads.size {
+    for first in 0..second - 2 {
+      if beads[first].distance(beads[second]) >= least_strand_distance { continue }
+      if not found.any(met => is_at(met, first, second)) { return false }
+    }
+  }
+
+  true
+}
+
+fn is_at(met: Crossing, first: Int, second: Int) -> Bool {
+  max((met.first - F64(first)).abs(), (met.second - F64(second)).abs()) <= crossing_reach
+}
