@@ -1,5 +1,5 @@
 // A second opinion for the tests, which knows nothing of moves or histories. A knot's determinant
-// is the same however the cord lies: 1 for a plain cord, and 3, 5, 7 and 9 for the four known
+// is the same however the cord lies: 1 for a plain cord, and 3, 5 and 7 for the three known
 // knots.
 import ./diagram { Pass }
 

@@ -32,6 +32,16 @@ pub fn Diagram.mirrored(self) -> Diagram {
   Diagram { passes: @passes.map(pass => Pass { ..pass, is_over: not pass.is_over }) }
 }
 
+// Changes which strand is on top at one crossing. No real cord can do that, so it isn't a move.
+pub fn Diagram.with_switch(self, switched: Int) -> Diagram {
+  passes = List.filled_by(@passes.size, at => {
+    pass = @passes[at]
+    Pass { ..pass, is_over: pass.is_over != (at == switched or pass.partner == switched) }
+  })
+
+  Diagram { passes }
+}
+
 // Adds a crossing whose passes end up at `first` and `second`.
 pub fn Diagram.with_crossing(self, first: Int, second: Int, is_first_over: Bool) -> Diagram {
   require 0 <= first < second < @passes.size + 2

@@ -5,8 +5,9 @@ pub table Knot | title: Str            | code: Str {
   overhand     | "an overhand knot"    | "AbCaBc"
   figure_eight | "a figure-eight knot" | "AbCdBaDc"
   figure_nine  | "a figure-nine knot"  | "AbCdEcBaDe"
-  stevedore    | "a stevedore knot"    | "AbCdEfDcBaFe"
 }
+
+pub fn Knot.crossing_count(self) -> Int { @code.size / 2 }
 
 // The cord that a tangle is made from. A mirrored knot is the same knot, tied the other way round.
 pub type Origin = plain | tied(knot: Knot, is_mirrored: Bool)

@@ -39,7 +39,16 @@ pub fn restrung(beads: [Point], count: Int) -> List<Point> {
 pub fn through(guides: [Point]) -> List<Point> {
   var fine = guides.list()
   for _ in 0..3 { fine = subdivided(fine) }
-  restrung(fine, (length(fine) / spacing).round().to_int_clamped(1, 10_000) + 1)
+  evened(fine)
+}
+
+pub fn evened(beads: [Point]) -> List<Point> {
+  restrung(beads, (length(beads) / spacing).round().to_int_clamped(1, 10_000) + 1)
+}
+
+// Puts `middle` in place of the beads from `start` to `end`, both included.
+pub fn spliced(beads: [Point], start: Int, end: Int, middle: [Point]) -> List<Point> {
+  beads[..start].list() + middle.list() + beads[end + 1..].list()
 }
 
 // Puts a new point between each two, and bulges it as a curve through them would.

@@ -39,7 +39,7 @@ fn is_on_table(beads: [Point]) -> Bool {
   })
 }
 
-fn is_smooth(beads: [Point]) -> Bool {
+pub fn is_smooth(beads: [Point]) -> Bool {
   for at in 2..beads.size {
     (before, after) = (beads[at - 1].minus(beads[at - 2]), beads[at].minus(beads[at - 1]))
     if not (before.unit().dot(after.unit()) >= least_bend_cosine) { return false }

@@ -6,19 +6,19 @@ import ./point { Point, origin, point }
 import ./readable { left_end, right_end, table_height }
 
 // Finding what's near what is slow, so it's done once in each round of steps.
-const rounds = 12
+const rounds = 20
 const steps_per_round = 8
 
-const stretch_stiffness = 0.35
-const bend_stiffness = 0.12
-const momentum = 0.88
+const stretch_stiffness = 0.25
+const bend_stiffness = 0.14
+const momentum = 0.93
 
 const strand_reach = 78.0
-const strand_push = 0.014
+const strand_push = 0.007
 const crossing_reach = 92.0
-const crossing_push = 0.022
-const wall_margin = 40.0
-const wall_push = 0.06
+const crossing_push = 0.012
+const wall_margin = 50.0
+const wall_push = 0.02
 
 // This many beads at each end are held still, which keeps the plug and the earbuds level.
 const held = 2

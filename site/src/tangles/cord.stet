@@ -19,7 +19,7 @@ pub fn Cord.begun(origin: Origin, motion: Motion) -> Cord? {
 pub fn Cord.after(self, motion: Motion) -> Cord? {
   claim if result is some(cord) { cord.history.origin == @history.origin }
 
-  Cord { history: try continued(@history, motion), motions: @motions + [motion] }
+  Cord { history: try continued(copy @history, motion), motions: copy @motions + [motion] }
 }
 
 fn continued(take history: History, motion: Motion) -> History? {

@@ -31,6 +31,15 @@ pub fn Motion.shape_at(self, frame: F64) -> List<Point> {
   between(@from, @to, time * time * (3.0 - 2.0 * time))
 }
 
+// The same motion, played backward.
+pub fn Motion.reversed(self) -> Motion {
+  moves = @moves.reversed().map(timed => {
+    TimedMove { frame: frames_per_motion + 1 - timed.frame, move: timed.move.opposite() }
+  })
+
+  Motion { from: @to, to: @from, grip: @grip, moves }
+}
+
 pub fn watch(
   diagram: Diagram,
   take from: List<Point>,

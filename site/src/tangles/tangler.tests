@@ -1,0 +1,65 @@
+import ../knots/determinant { determinant }
+import ../shapes/crossings { silhouette }
+import ../shapes/readable { left_end, right_end }
+
+fn sample(seed: Int) -> Twins {
+  (count, kind) =
+    each((6, Loop.curl), (7, Loop.twist), (11, Loop.fold), (12, Loop.coil), (12, Loop.slip))
+  tangle(count, kind, seed) else panic("no tangle was found")
+}
+
+test "the determinant agrees with each twin's answer, after every move" {
+  twins = sample(each(0..6))
+  knot = determinant(twins.knotted.history.origin.diagram().passes)
+  expect knot > 1
+  expect twins.knotted.history.stages.all(stage => determinant(stage.passes) == knot)
+  expect twins.free.history.stages.all(stage => determinant(stage.passes) == 1)
+}
+
+test "every frame is a picture of the recorded moves, with no loop round an end" {
+  twins = sample(each(0..3))
+  for cord in [twins.knotted, twins.free] {
+    for frame in 0..=cord.last_frame() {
+      still = cord.still(frame)
+      expect silhouette(still.beads).outline == still.diagram.outline()
+      expect still.beads.all(bead => left_end - 0.001 <= bead.x <= right_end + 0.001)
+    }
+  }
+}
+
+test "each motion starts where the last one ended" {
+  twins = sample(each(0..3))
+  for motions in [twins.knotted.motions, twins.free.motions] {
+    for n in 1..motions.size {
+      fine = restrung(motions[n - 1].to, 2000)
+      expect motions[n].from.all(bead => fine.any(other => bead.distance(other) < 2.0))
+    }
+  }
+}
+
+test "undone, the free twin is straight and the knotted one is a small knot" {
+  twins = sample(7)
+  expect twins.free.still(0).beads.all(bead => bead.y == center.y)
+  knot = crossings(twins.knotted.still(0).beads)
+  expect knot.size >= 3 and knot.all(met => met.spot.distance(center) < 70.0)
+}
+
+test "twins differ at just one crossing" {
+  twins = sample(each(0..3))
+  (knotted, free) = (twins.knotted.diagram().passes, twins.free.diagram().passes)
+  differences = List.filled_by(free.size, at => at).filter(at => knotted[at] != free[at])
+  expect differences == [twins.switched, free[twins.switched].partner]
+}
+
+test "twins are refused if they're the wrong way round, or from two tangles" {
+  (one, other) = (sample(1), tangle(5, :fold, 2) else panic("no tangle was found"))
+  expect Twins.of(one.knotted, one.free, one.disguise) == one
+  expect Twins.of(one.free, one.knotted, one.disguise) is none
+  expect Twins.of(one.knotted, other.free, one.disguise) is none
+}
+
+test "a seed always gives the same tangle, and an impossible order gives none" {
+  expect tangle(8, :coil, 5) == tangle(8, :coil, 5)
+  expect tangle(8, :coil, 5) != tangle(8, :coil, 6)
+  expect tangle(2, :curl, 0) is none
+}

@@ -1,0 +1,41 @@
+// Every tangle is made twice over: once from a known knot, and once from a plain cord. The two have
+// the same shape, and differ only in which strand is on top at one crossing.
+import ../shapes/crossings { silhouette }
+import ../shapes/readable { is_readable }
+import ./cord { Cord }
+import ./loops { Loop }
+
+// `switched` is the position of a pass through the crossing that differs.
+pub type Twins {
+  pub readonly knotted: Cord,
+  pub readonly free: Cord,
+  pub readonly switched: Int,
+  pub readonly disguise: Loop,
+}
+  claim @knotted.history.origin != :plain and @free.history.origin == :plain
+  claim @knotted.shape() == @free.shape() and is_readable(@free.shape())
+  claim @free.diagram() == @knotted.diagram().with_switch(@switched)
+  claim silhouette(@free.shape()).outline == @free.diagram().outline()
+
+// This is the only way to make twins. It returns none unless they keep all the rules above.
+pub fn Twins.of(take knotted: Cord, take free: Cord, disguise: Loop) -> Twins? {
+  claim if result is some(twins) { twins.free == old free and twins.disguise == disguise }
+
+  if not knotted.history.is_knotted() or free.history.is_knotted() { return none }
+  if knotted.shape() != free.shape() or not is_readable(free.shape()) { return none }
+  if silhouette(free.shape()).outline != free.diagram().outline() { return none }
+  switched = free.diagram().passes.common_prefix(knotted.diagram().passes).size
+  if free.diagram() != knotted.diagram().with_switch(switched) { return none }
+  Twins { knotted, free, switched, disguise }
+}
+
+pub fn Twins.cord(self, is_knotted: Bool) -> read Cord {
+  claim result.history.is_knotted() == is_knotted
+
+  // Neither the number of crossings nor the shape gives the answer away.
+  claim result.diagram().crossing_count() == @crossing_count() and result.shape() == @free.shape()
+
+  if is_knotted { @knotted } else { @free }
+}
+
+pub fn Twins.crossing_count(self) -> Int { @free.diagram().crossing_count() }
