@@ -19,7 +19,9 @@ pub type Twins {
 
 // This is the only way to make twins. It returns none unless they keep all the rules above.
 pub fn Twins.of(take knotted: Cord, take free: Cord, disguise: Loop) -> Twins? {
-  claim if result is some(twins) { twins.free == old free and twins.disguise == disguise }
+  claim if result is some(twins) {
+    identical(twins.free, old free) and twins.disguise == disguise
+  }
 
   if not knotted.history.is_knotted() or free.history.is_knotted() { return none }
   if knotted.shape() != free.shape() or not is_readable(free.shape()) { return none }

@@ -1,0 +1,59 @@
+// What each round of a game is like, and the puzzle that it deals.
+import random
+import ../tangles/cord { Cord }
+import ../tangles/loops { Loop }
+import ../tangles/tangler { tangle }
+import ../tangles/twins { Twins }
+
+// A round for a pair shows both twins, and asks which is the knot.
+pub data Plan { crossing_count: Int, disguise: Loop, seconds: Int, is_pair: Bool = false }
+
+pub const plans: [Plan; 12] = [
+  Plan { crossing_count: 4, disguise: :curl, seconds: 10 },
+  Plan { crossing_count: 5, disguise: :fold, seconds: 8 },
+  Plan { crossing_count: 6, disguise: :twist, seconds: 8 },
+  Plan { crossing_count: 6, disguise: :coil, seconds: 8 },
+  Plan { crossing_count: 7, disguise: :slip, seconds: 10 },
+  Plan { crossing_count: 7, disguise: :curl, seconds: 12, is_pair: true },
+  Plan { crossing_count: 9, disguise: :fold, seconds: 10 },
+  Plan { crossing_count: 8, disguise: :twist, seconds: 12, is_pair: true },
+  Plan { crossing_count: 10, disguise: :coil, seconds: 12 },
+  Plan { crossing_count: 11, disguise: :fold, seconds: 15, is_pair: true },
+  Plan { crossing_count: 13, disguise: :slip, seconds: 12 },
+  Plan { crossing_count: 12, disguise: :coil, seconds: 15, is_pair: true },
+]
+
+pub const round_count = plans.size
+
+pub type Round = Int where 0 <= it < round_count
+
+// Everyone who plays the game with this number gets the same cords.
+pub type GameNumber = Int where 1 <= it <= 999_999
+
+// `is_knotted` is about the cord that's shown first, which in most rounds is the only one.
+pub data Puzzle { twins: Twins, is_knotted: Bool, is_pair: Bool }
+
+pub fn Puzzle.cord(self) -> read Cord {
+  // The answer that's marked right is the one that the cord's recorded moves guarantee.
+  claim @is_knotted == (result.history.origin != :plain)
+
+  @twins.cord(@is_knotted)
+}
+
+pub fn Puzzle.twin(self) -> read Cord { @twins.cord(not @is_knotted) }
+
+pub fn deal(number: GameNumber, round: Round) -> Puzzle {
+  // A round has the same number of crossings, whichever its answer is.
+  claim result.cord().diagram().crossing_count() == plans[round].crossing_count
+  claim result.twins.disguise == plans[round].disguise and result.is_pair == plans[round].is_pair
+
+  plan = plans[round]
+  var rng = random.stream(number, round)
+
+  // The tangler is never told how this fell, so nothing that it does can hint at the answer.
+  is_knotted = rng.chance(0.5)
+  loop {
+    twins = tangle(plan.crossing_count, plan.disguise, rng.below(1 << 40)) else continue
+    return Puzzle { twins, is_knotted, is_pair: plan.is_pair }
+  }
+}
