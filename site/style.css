@@ -1,18 +1,45 @@
 @import "stet/look";
 
-@palette { color: #ffc857 }
+@palette { color: #ffc857; gray: cool }
 
 :root {
-  color-scheme: dark;
-  --table: #0c2430;
-  --mat: #1b5163;
+  --table: #0b222d;
+  --raised: #1b3e4e;
+  --mat: #1a5066;
   --cord: #fbfaf5;
-  --cord-edge: #0f3443;
-  --knot: #ff8a70;
+  --cord-edge: #0d2f3e;
+  --faint: #a5c0cc;
+  --knot: #ff8f75;
   --free: #6fe0c0;
-  --accent-color: #ffc857;
+  --gold: #ffc857;
+  --radius: 0.75rem;
+  --font-heading: ui-rounded, "SF Pro Rounded", "Nunito", system-ui, sans-serif;
 }
 
-body { background: var(--table) }
+html, body { background: var(--table); color: var(--cord) }
 
-.mat { background: var(--mat); border-radius: 1.5rem; height: 80dvh }
+main {
+  display: grid;
+  grid-template: auto minmax(0, 1fr) / minmax(0, 1fr);
+  gap: 0.75rem;
+  max-width: 90rem;
+  height: 100dvh;
+  min-height: 20rem;
+  margin-inline: auto;
+  padding: 0.9rem clamp(0.6rem, 2.5vw, 2rem);
+  background: none;
+}
+
+h1, h2, h3 { font-weight: 800 }
+button { touch-action: manipulation }
+button.primary { background: var(--gold); color: var(--table); font-weight: 800 }
+button:not(.primary, .choice, .plain, .link) { border-color: transparent; background: var(--raised) }
+
+/* A question and its reveal share this frame, so that the cord stays still from one to the other. */
+.round { display: grid; grid-template: minmax(0, 1fr) 7.5rem / minmax(0, 1fr); gap: 0.75rem; outline: none }
+.panel { display: grid; align-items: center; align-content: center; gap: 0.75rem }
+.panel h2 { font-size: clamp(1.2rem, 2.4vw, 1.6rem) }
+
+@media (width < 46rem) and (orientation: portrait) {
+  .round { grid-template-rows: minmax(0, 1fr) 11.5rem }
+}

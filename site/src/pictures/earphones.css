@@ -2,7 +2,7 @@
 
 .edge { fill: none; stroke: var(--cord-edge) }
 .wire { fill: none; stroke: var(--cord); stroke-linecap: round }
-.held { fill: none; stroke: var(--accent-color); stroke-width: 40; stroke-linecap: round; opacity: 0.85 }
+.held { fill: none; stroke: var(--gold); stroke-width: 40; stroke-linecap: round; opacity: 0.85 }
 
 .shell, .soft, .metal, .tip { stroke: var(--cord-edge); stroke-width: 8; paint-order: stroke }
 .shell { fill: var(--cord) }

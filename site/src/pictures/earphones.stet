@@ -40,10 +40,14 @@ pub view Earphones(cord: Cord, label: Str, undone: Int = 0) {
     <polyline class="edge" stroke-width={@edge_width} points={@lines.whole}/>
     <path class="wire" stroke-width={cord_width} d={leads}/>
     <polyline class="wire whole" stroke-width={cord_width} points={@lines.whole}/>
-    for n, bridge in @lines.bridges key n {
-      <polyline class="edge" stroke-width={@edge_width} points={bridge}/>
-      <polyline class="wire bridge" stroke-width={cord_width} points={bridge}/>
-    }
+    <g>
+      for n, bridge in @lines.bridges key n {
+        <g class="crossing">
+          <polyline class="edge" stroke-width={@edge_width} points={bridge}/>
+          <polyline class="wire bridge" stroke-width={cord_width} points={bridge}/>
+        </g>
+      }
+    </g>
     <Plug at={Point { ..plug, x: plug.x - @reach }}/>
     <Earbuds at={Point { ..fork, x: fork.x + @reach }}/>
   </svg>

@@ -1,0 +1,36 @@
+// Helpers for the page tests, which play by looking at the drawing.
+import test_tabs { BrowserTab, becomes_true, css, open_tab }
+import ./pictures/reading { looks_knotted }
+
+pub fn start_game(number: Int, button: Str = "Play") -> BrowserTab {
+  tab = open_tab("/?game={number}")
+  tab.set_frame_rate(5)
+  tab.click(button)
+  wait_for_question(tab)
+  tab
+}
+
+pub fn wait_for_question(tab: BrowserTab) {
+  expect becomes_true(1s, () => tab.is_visible(css(".question")))
+}
+
+// `place` is 1 for the only cord or cord A, and 2 for cord B.
+pub fn shows_knot(tab: BrowserTab, place: Int = 1) -> Bool {
+  picture = ".place:nth-child({place})"
+  bridges = List.filled_by(tab.count(css("{picture} .bridge")), n => {
+    points_of(tab, "{picture} .crossing:nth-child({n + 1}) .bridge")
+  })
+
+  looks_knotted(points_of(tab, "{picture} .whole"), bridges)
+}
+
+pub fn points_of(tab: BrowserTab, selector: Str) -> Text {
+  tab.attribute(css(selector), "points") else panic("{selector} has no points")
+}
+
+pub fn say(tab: BrowserTab, is_knot: Bool) {
+  labels = if tab.is_visible("Cord A") { ["Cord A", "Cord B"] } else { ["Knot", "No knot"] }
+  tab.click(labels[if is_knot { 0 } else { 1 }])
+}
+
+pub fn text_of(tab: BrowserTab, selector: Str) -> Text { tab.texts(css(selector)).join(" | ") }

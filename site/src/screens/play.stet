@@ -1,0 +1,55 @@
+// A game in progress: how it's going, and the round that it has got to.
+import ../game/game { Game }
+import ../game/rounds { plans, round_count }
+import ../session
+import ./question { Question }
+
+pub view Play(game: Game) {
+  <header>
+    <h1>"Knot or No Knot"</h1>
+    <Progress game={game} seen={session.verdicts_seen}/>
+    <p class="score"><b>{game.score(session.verdicts_seen).with_commas()}</b>" points"</p>
+  </header>
+  match game.phase() {
+    :dealing => <p class="waiting" role="status">"Rummaging in a pocket…"</p>
+    :asking => {
+      <Question
+        key={game.round}
+        puzzle={game.puzzles[game.round].value}
+        seconds={if game.is_timed { plans[game.round].seconds } else { none }}
+        on.answer={session.answer(value.0, value.1)}
+      />
+    }
+    :revealing => {
+      <p>
+        if game.answers[game.round].points > 0 { "Right!" } else { "Wrong." }
+      </p>
+      <button
+        on.click={
+          session.see_verdict()
+          session.advance()
+        }
+      >
+        "Next cord"
+      </button>
+    }
+    :over => <p>"{game.right_count(round_count)} of {round_count} right"</p>
+  }
+}
+
+view Progress(game: Game, seen: Int) {
+  <div
+    class="progress"
+    role="img"
+    aria-label="Round {min(game.round + 1, round_count)} of {round_count}"
+  >
+    for round in 0..round_count {
+      <span
+        class="pip"
+        class.current={round == game.round}
+        class.right={round < seen and game.answers[round].points > 0}
+        class.wrong={round < seen and game.answers[round].points == 0}
+      ></span>
+    }
+  </div>
+}

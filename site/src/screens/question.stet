@@ -1,0 +1,82 @@
+// A round while it's open: the cord, the clock and the two answers.
+import widgets/shortcuts { Command, KeyCaps }
+import ../game/game { Call }
+import ../game/rounds { Puzzle }
+import ./frames { Stopwatch }
+import ./mat { Mat }
+
+// `seconds` is none if there's no clock. `on.answer` sends the call, and the whole seconds left.
+pub view Question(puzzle: Puzzle, seconds: Int?, on.answer: (Call, u8)) {
+  var seconds_left = F64(seconds else 0)
+  var listener = shortcuts.Listener()
+  live choices = choices_for(puzzle.is_pair)
+
+  fn answer(call: Call) {
+    on.answer((call, u8(@seconds_left.floor().to_int_clamped(0, 255))))
+  }
+
+  task count_down {
+    allowed = F64(seconds else return)
+    var watch = Stopwatch()
+    while @seconds_left > 0.0 {
+      @seconds_left = max(allowed - watch.tick(await Window.next_frame()), 0.0)
+    }
+
+    answer(:too_slow)
+  }
+
+  <section
+    class="round"
+    aria-label="Question"
+    tabindex="-1"
+    autofocus
+    on.keydown={if @listener.press(event, @choices) is some(call) { answer(call) }}
+  >
+    <Mat puzzle={puzzle}/>
+    <div class="panel question">
+      <div class="prompt">
+        <h2>
+          if puzzle.is_pair {
+            "Near twins. Which is the knot?"
+          } else {
+            "Will it pull into a knot?"
+          }
+        </h2>
+        if seconds is some(allowed) { <Clock left={@seconds_left} allowed={allowed}/> }
+      </div>
+      for choice in @choices key choice.label {
+        <button
+          class="choice"
+          class.knot={puzzle.is_pair or choice.id == :knot}
+          aria-label={choice.label}
+          aria-keyshortcuts={choice.keys}
+          on.click={answer(choice.id)}
+        >
+          {choice.label}
+          <KeyCaps keys={choice.keys}/>
+        </button>
+      }
+    </div>
+  </section>
+}
+
+fn choices_for(is_pair: Bool) -> List<Command<Call>> {
+  if is_pair {
+    [
+      Command { id: :knot, label: "Cord A", keys: "a" },
+      Command { id: :no_knot, label: "Cord B", keys: "b" },
+    ]
+  } else {
+    [
+      Command { id: :knot, label: "Knot", keys: "k" },
+      Command { id: :no_knot, label: "No knot", keys: "n" },
+    ]
+  }
+}
+
+view Clock(left: F64, allowed: Int) {
+  <div class="clock" class.urgent={left <= 3.0}>
+    <div class="track"><div style.width="{100.0 * left / F64(allowed)}%"></div></div>
+    <span role="timer">"{left.ceil().to_fixed(0)} s"</span>
+  </div>
+}

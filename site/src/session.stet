@@ -1,0 +1,47 @@
+// The game that's being played.
+import worker
+import ./game/game { Call, Game }
+import ./game/rounds { GameNumber, deal, round_count }
+
+pub var current: Game? = none
+
+// How many rounds have had their verdict. The score waits for that, so as not to spoil a reveal.
+pub var verdicts_seen = 0
+
+pub fn start(number: GameNumber, is_timed: Bool) {
+  @current = Game(number, is_timed)
+  @verdicts_seen = 0
+  deal_ahead()
+}
+
+pub fn random_number() -> GameNumber { 1 + Random.below(999_999) }
+
+pub fn answer(call: Call, seconds_left: u8) {
+  if edit @current is some(game) { _ = game.answer(call, seconds_left) }
+}
+
+pub fn see_verdict() {
+  if @current is some(game) { @verdicts_seen = game.answers.size }
+}
+
+pub fn advance() {
+  if edit @current is some(game) { game.advance() }
+  deal_ahead()
+}
+
+// Tangling can take a moment, so a worker keeps one puzzle ahead of the player.
+action deal_ahead() {
+  restart if running
+
+  while next_to_deal() is some((number, round)) {
+    dealt = await worker.run(() => deal(number, round))
+    puzzle = dealt else deal(number, round)
+    if edit @current is some(game) { game.add_puzzle(puzzle) }
+  }
+}
+
+fn next_to_deal() -> (GameNumber, Int)? {
+  game = try @current
+  if game.puzzles.size >= min(game.round + 2, round_count) { return none }
+  (game.number, game.puzzles.size)
+}
