@@ -12,6 +12,7 @@
   --knot: #ff8f75;
   --free: #6fe0c0;
   --gold: #ffc857;
+  --font-size: 1rem;
   --radius: 0.75rem;
   --font-heading: ui-rounded, "SF Pro Rounded", "Nunito", system-ui, sans-serif;
 }
@@ -30,7 +31,8 @@ main {
   background: none;
 }
 
-h1, h2, h3 { font-weight: 800 }
+h1, h2, h3 { margin: 0; font-weight: 800 }
+p { margin: 0 }
 button { touch-action: manipulation }
 button.primary { background: var(--gold); color: var(--table); font-weight: 800 }
 button:not(.primary, .choice, .plain, .link) { border-color: transparent; background: var(--raised) }

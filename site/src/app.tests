@@ -1,5 +1,6 @@
 import test_tabs { css, wait }
-import ./playing { say, shows_knot, start_game, text_of, wait_for_question }
+import ./pictures/reading { dots_of }
+import ./playing { go_on, points_of, say, shows_knot, start_game, text_of }
 
 with test_tabs
 
@@ -9,17 +10,16 @@ test "the clock counts down, and a right answer scores what's left on it" {
   wait(3.6s)
   expect text_of(tab, "[role=timer]") == "7 s"
   say(tab, shows_knot(tab))
-  tab.click("Next cord")
+  go_on(tab)
   expect text_of(tab, ".score") == "160 points"
 }
 
 test "the keys answer too" {
   tab = start_game(1, "Play with no clock")
   tab.press(if shows_knot(tab) { "k" } else { "n" })
-  tab.click("Next cord")
-  wait_for_question(tab)
+  go_on(tab)
   tab.press(if shows_knot(tab) { "n" } else { "k" })
-  tab.click("Next cord")
+  go_on(tab)
   expect text_of(tab, ".score") == "100 points"
   expect (tab.count(css(".pip.right")), tab.count(css(".pip.wrong"))) == (1, 1)
 }
@@ -37,4 +37,78 @@ test "with no clock, a question waits" {
   tab = start_game(1, "Play with no clock")
   wait(1m)
   expect tab.is_visible("Knot") and tab.count(css("[role=timer]")) == 0
+}
+
+test "nothing gives the result away until the cord has been pulled" {
+  tab = start_game(3, "Play with no clock")
+  expect tab.count(css(".caption, .ring, .held")) == 0
+  is_knot = shows_knot(tab)
+  say(tab, is_knot)
+  wait(1s)
+  expect tab.has_text(css("h2"), "Pulling…") and tab.count(css(".held")) == 1
+  expect text_of(tab, ".score") == "0 points" and tab.count(css(".pip.right")) == 0
+  expect tab.count(css(".exit")) == 0 and tab.is_disabled("Show its twin")
+  wait(6s)
+  expect text_of(tab, "h2") == if is_knot { "Right! It's a knot." } else { "Right! It falls free." }
+  expect text_of(tab, ".score") == "100 points" and tab.count(css(".pip.right")) == 1
+  expect tab.is_focused("Next cord")
+}
+
+test "a cord and its twin end up one straight and one knotted, as their stamps say" {
+  tab = start_game(each(1..=4))
+  is_knot = shows_knot(tab)
+  tab.click("Knot")
+  tab.click("Skip")
+  tab.click("Show its twin")
+  expect (shows_knot(tab, place: 1), shows_knot(tab, place: 2)) == (is_knot, not is_knot)
+  wait(8s)
+  (knotted, free) = if is_knot { (1, 2) } else { (2, 1) }
+  expect text_of(tab, ".caption") == if is_knot { "Knot | No knot" } else { "No knot | Knot" }
+  expect tab.count(css(".place:nth-child({knotted}) .bridge")) == 3
+  expect tab.count(css(".place:nth-child({free}) .bridge")) == 0
+  expect dots_of(points_of(tab, ".place:nth-child({free}) .whole")).all(dot => dot.y == 320.0)
+}
+
+test "the slider stops the pull, and goes back to the tangle that was asked about" {
+  tab = start_game(1)
+  asked = points_of(tab, ".whole")
+  tab.click("Knot")
+  wait(1.5s)
+  expect points_of(tab, ".whole") != asked
+  tab.type("How far it's pulled", "0")
+  wait(5s)
+  expect points_of(tab, ".whole") == asked and text_of(tab, ".caption") == "4 crossings"
+  expect tab.is_focused("How far it's pulled") and tab.is_visible("Next cord")
+  tab.type("How far it's pulled", "42")
+  expect text_of(tab, ".caption") == "3 crossings · untwisted a curl"
+  expect tab.count(css(".bridge")) == 3
+}
+
+test "pulling again doesn't score again" {
+  tab = start_game(1, "Play with no clock")
+  say(tab, shows_knot(tab))
+  tab.click("Skip")
+  tab.click("Pull again")
+  expect text_of(tab, ".caption") == "4 crossings"
+  wait(8s)
+  expect tab.count(css(".taut")) == 1 and text_of(tab, ".score") == "100 points"
+}
+
+test "when time runs out the cord is pulled anyway, and a late key does nothing" {
+  tab = start_game(1)
+  is_knot = shows_knot(tab)
+  wait(9.6s)
+  expect tab.is_visible("Knot")
+  wait(1s)
+  expect text_of(tab, "h2") == "Out of time. Pulling…"
+  tab.press(if is_knot { "k" } else { "n" })
+  tab.click("Skip")
+  expect text_of(tab, "h2").starts_with("Too slow.") and text_of(tab, ".score") == "0 points"
+}
+
+test "someone who prefers less motion gets the result at once" {
+  tab = start_game(1)
+  tab.set_reduced_motion(true)
+  tab.click("Knot")
+  expect tab.count(css(".taut")) == 1 and tab.is_visible("Next cord")
 }

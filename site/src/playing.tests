@@ -34,3 +34,10 @@ pub fn say(tab: BrowserTab, is_knot: Bool) {
 }
 
 pub fn text_of(tab: BrowserTab, selector: Str) -> Text { tab.texts(css(selector)).join(" | ") }
+
+// Goes from a cord that's being pulled to the next question.
+pub fn go_on(tab: BrowserTab) {
+  tab.click("Skip")
+  tab.click("Next cord")
+  wait_for_question(tab)
+}

@@ -18,6 +18,15 @@ pub fn is_right(puzzle: Puzzle, call: Call) -> Bool {
   call == if puzzle.is_knotted { Call.knot } else { Call.no_knot }
 }
 
+// Whether the player took a cord that falls free for a knot. Of a pair, one always falls free.
+pub fn is_fooled(puzzle: Puzzle, call: Call) -> Bool {
+  match call {
+    :knot => not puzzle.is_knotted
+    :no_knot => puzzle.is_pair and puzzle.is_knotted
+    :too_slow => false
+  }
+}
+
 // Puzzles are dealt ahead of the player, so there may be more of them than have been seen.
 pub type Game {
   pub readonly number: GameNumber,

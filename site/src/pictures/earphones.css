@@ -11,3 +11,4 @@
 .tip { fill: var(--knot) }
 .band { stroke: var(--cord-edge); stroke-width: 2.5 }
 .vent { stroke: #8b9ba5; stroke-width: 4; stroke-linecap: round }
+.ring { fill: none; stroke: var(--knot); stroke-width: 6 }

@@ -8,9 +8,9 @@ import ./drawing { drawing }
 // How far each end has gone by the time that the cord is taut. The view draws back to follow them.
 const pull_distance = 80.0
 
-// `undone` is how many frames of the tangling have been played backward.
-pub view Earphones(cord: Cord, label: Str, undone: Int = 0) {
-  live frame = max(cord.last_frame() - undone, 0)
+// `undone` is how many frames of the tangling have been played backward. `ring` marks a spot.
+pub view Earphones(cord: Cord, label: Str, undone: Int = 0, ring: Point? = none) {
+  live frame = cord.frame_after(undone)
   live still = cord.still(@frame)
   live lines = drawing(@still)
   live reach = pull_distance * (1.0 - F64(@frame) / F64(cord.last_frame()))
@@ -48,6 +48,7 @@ pub view Earphones(cord: Cord, label: Str, undone: Int = 0) {
         </g>
       }
     </g>
+    if ring is some(spot) { <circle class="ring" cx={spot.x} cy={spot.y} r="31"/> }
     <Plug at={Point { ..plug, x: plug.x - @reach }}/>
     <Earbuds at={Point { ..fork, x: fork.x + @reach }}/>
   </svg>

@@ -12,3 +12,13 @@ pub fn Stopwatch.tick(edit self, now: F64) -> F64 {
   @last_frame = now
   @seconds
 }
+
+// The cord lies still for a moment before it's pulled, so that the eye can find it.
+const pause_seconds = 0.5
+const frames_per_second = 60.0
+
+pub fn frames_pulled(seconds: F64) -> Int {
+  ((seconds - pause_seconds) * frames_per_second).to_int_clamped(0, 100_000)
+}
+
+pub fn prefers_stillness() -> Bool { Window.matches_media("(prefers-reduced-motion: reduce)") }

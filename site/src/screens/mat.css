@@ -25,15 +25,40 @@
   .mat { grid-auto-flow: row; grid-auto-rows: 1fr }
 }
 
-.letter {
-  position: absolute;
-  z-index: 1;
-  inset: 0.75rem auto auto 0.75rem;
-  display: grid;
-  place-content: center;
-  width: 2.25rem;
-  height: 2.25rem;
-  border-radius: 50%;
-  background: var(--table);
-  font-size: 1.15rem;
+.name, .caption { position: absolute; z-index: 1; border-radius: 2rem; white-space: nowrap }
+.name { inset: 0.75rem auto auto 0.75rem; padding: 0.35rem 0.85rem; background: var(--table); font-size: 1.1rem }
+.caption { inset: auto auto 0.6rem 0.75rem; padding: 0.15rem 0.7rem; background: var(--cord-edge); color: var(--faint) }
+
+.taut .caption {
+  inset: auto auto 14% 50%;
+  padding: 0.15em 0.8em;
+  border-radius: 0.5em;
+  background: var(--free);
+  color: var(--table);
+  font-size: clamp(1.2rem, 7cqmin, 2.4rem);
+  font-weight: 800;
+  translate: -50%;
+  rotate: -3deg;
+}
+
+.knotted .caption { background: var(--knot) }
+
+@container (orientation: portrait) {
+  .taut .caption { inset: 22% auto auto 76% }
+}
+
+@media (prefers-reduced-motion: no-preference) {
+  .taut .caption { animation: stamp 0.3s cubic-bezier(0.2, 1.4, 0.5, 1) }
+  .taut .picture > :global(svg) { animation: twang 0.5s ease-out }
+}
+
+@keyframes stamp {
+  from { scale: 1.8; opacity: 0 }
+}
+
+@keyframes twang {
+  15% { translate: 0 -7px }
+  35% { translate: 0 5px }
+  55% { translate: 0 -3px }
+  75% { translate: 0 1px }
 }

@@ -1,24 +1,43 @@
 // The mat, with one cord on it or a pair.
 import ../game/rounds { Puzzle }
+import ../game/words { caption }
 import ../pictures/earphones { Earphones }
+import ../shapes/point { Point }
 import ../tangles/cord { Cord }
 
-pub view Mat(puzzle: Puzzle, undone: Int = 0) {
+// `undone` is none while the question is open, and then nothing on the mat hints at the answer.
+pub view Mat(puzzle: Puzzle, undone: Int? = none, shows_twin: Bool = false) {
   <div class="mat">
-    if puzzle.is_pair {
-      <Place cord={puzzle.cord()} letter="A" undone={undone}/>
-      <Place cord={puzzle.twin()} letter="B" undone={undone}/>
+    if puzzle.is_pair or shows_twin {
+      ring = if undone is some(frames) { puzzle.twins.switched_spot(frames) } else { none }
+      (first, second) = if puzzle.is_pair { ("A", "B") } else { ("Your cord", "Its twin") }
+      <Place cord={puzzle.cord()} name={first} undone={undone} ring={ring}/>
+      <Place cord={puzzle.twin()} name={second} undone={undone} ring={ring}/>
     } else {
-      <Place cord={puzzle.cord()} letter="" undone={undone}/>
+      <Place cord={puzzle.cord()} name="" undone={undone} ring={none}/>
     }
   </div>
 }
 
-view Place(cord: Cord, letter: Str, undone: Int) {
-  <div class="place">
-    if letter != "" { <b class="letter">{letter}</b> }
+// How many frames it takes to pull everything on the mat taut.
+pub fn frames_to_pull(puzzle: Puzzle, shows_twin: Bool = false) -> Int {
+  own = puzzle.cord().last_frame()
+  if puzzle.is_pair or shows_twin { max(own, puzzle.twin().last_frame()) } else { own }
+}
+
+view Place(cord: Cord, name: Str, undone: Int?, ring: Point?) {
+  live is_taut = cord.frame_after(undone else 0) == 0
+
+  <div class="place" class.taut={@is_taut} class.knotted={@is_taut and cord.history.is_knotted()}>
+    if name != "" { <b class="name">{name}</b> }
     <div class="picture">
-      <Earphones cord={cord} label={"Earphone cord {letter}".trim()} undone={undone}/>
+      <Earphones
+        cord={cord}
+        label={if name == "" { "An earphone cord" } else { "Earphones: {name}" }}
+        undone={undone else 0}
+        ring={ring}
+      />
     </div>
+    if undone is some(frames) { <p class="caption">{caption(cord, frames)}</p> }
   </div>
 }

@@ -3,6 +3,7 @@ import ../game/game { Game }
 import ../game/rounds { plans, round_count }
 import ../session
 import ./question { Question }
+import ./reveal { Reveal }
 
 pub view Play(game: Game) {
   <header>
@@ -21,17 +22,14 @@ pub view Play(game: Game) {
       />
     }
     :revealing => {
-      <p>
-        if game.answers[game.round].points > 0 { "Right!" } else { "Wrong." }
-      </p>
-      <button
-        on.click={
-          session.see_verdict()
-          session.advance()
-        }
-      >
-        "Next cord"
-      </button>
+      <Reveal
+        key={game.round}
+        puzzle={game.puzzles[game.round].value}
+        answer={game.answers[game.round]}
+        exit={if game.round + 1 < round_count { "Next cord" } else { "See how you did" }}
+        on.verdict={session.see_verdict()}
+        on.exit={session.advance()}
+      />
     }
     :over => <p>"{game.right_count(round_count)} of {round_count} right"</p>
   }

@@ -20,7 +20,8 @@
 
 .choice.knot { background: var(--knot) }
 .choice:hover { filter: brightness(1.08) }
-.choice :global(kbd kbd) { border: 0; background: rgb(0 0 0 / 0.14); color: inherit; box-shadow: none }
+.choice :global(kbd) { border: 0; color: inherit; font-size: 0.9rem }
+.choice :global(kbd.shortcut) { background: rgb(0 0 0 / 0.13) }
 
 @media (hover: none) {
   .choice :global(kbd) { display: none }

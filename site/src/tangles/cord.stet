@@ -40,6 +40,11 @@ pub fn Cord.diagram(self) -> read Diagram { @history.diagram() }
 // Frame 0 is the cord that it began as, and the last frame is the tangle.
 pub fn Cord.last_frame(self) -> Int { @motions.size * frames_per_motion }
 
+// The frame that's reached by playing this many backward from the tangle.
+pub fn Cord.frame_after(self, undone: Int) -> Int {
+  (@last_frame() - undone).clamp(0, @last_frame())
+}
+
 pub data Still { beads: List<Point>, diagram: Diagram, moves_made: Int, grip: Grip }
 
 // What's on top at each crossing comes from the history, so a picture can't disagree with it.

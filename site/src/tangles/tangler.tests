@@ -63,3 +63,14 @@ test "a seed always gives the same tangle, and an impossible order gives none" {
   expect tangle(8, :coil, 5) != tangle(8, :coil, 6)
   expect tangle(2, :curl, 0) is none
 }
+
+test "the marked spot is the crossing that differs, until the twins part ways" {
+  twins = sample(3)
+  spot = twins.switched_spot(0) else panic("they start alike")
+  along = silhouette(twins.free.shape()).places[twins.switched]
+  met = crossings(twins.free.shape()).first_where(met => met.first == along)
+    else panic("it's there")
+  expect spot.distance(met.spot) < 0.01
+  for undone in 0..twins.knotted.last_frame() by 7 { _ = twins.switched_spot(undone) }
+  expect twins.switched_spot(twins.knotted.last_frame()) is none
+}

@@ -1,6 +1,8 @@
 // Every tangle is made twice over: once from a known knot, and once from a plain cord. The two have
 // the same shape, and differ only in which strand is on top at one crossing.
 import ../shapes/crossings { silhouette }
+import ../shapes/curve { place }
+import ../shapes/point { Point }
 import ../shapes/readable { is_readable }
 import ./cord { Cord }
 import ./loops { Loop }
@@ -41,3 +43,12 @@ pub fn Twins.cord(self, is_knotted: Bool) -> read Cord {
 }
 
 pub fn Twins.crossing_count(self) -> Int { @free.diagram().crossing_count() }
+
+// Where the crossing that differs has got to, for as long as the twins are pulled alike.
+pub fn Twins.switched_spot(self, undone: Int) -> Point? {
+  knotted = @knotted.still(@knotted.frame_after(undone))
+  free = @free.still(@free.frame_after(undone))
+  if knotted.beads != free.beads { return none }
+  at = free.diagram.passes.common_prefix(knotted.diagram.passes).size
+  place(free.beads, silhouette(free.beads).places[at])
+}

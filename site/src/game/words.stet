@@ -1,0 +1,89 @@
+// What the page says about a cord and an answer.
+import ../knots/moves { Move }
+import ../tangles/cord { Cord }
+import ../tangles/loops { Loop }
+import ../tangles/motion { frames_per_motion }
+import ./game { Call, is_fooled, is_right }
+import ./rounds { Puzzle }
+
+pub table loops_name(kind: Loop) -> Str {
+  :curl  => "curls"
+  :twist => "twists"
+  :fold  => "folds"
+  :coil  => "coils"
+  :slip  => "slip loops"
+}
+
+// How to see through each kind of loop.
+pub table tip(kind: Loop) -> Str {
+  :curl  => "A curl with nothing through it just flips open."
+  :twist => "A twisted loop with nothing through its tip unwinds."
+  :fold  => "A fold stays all on top or all beneath, so it slides off."
+  :coil  => "A coil that's all on top or all beneath shrinks to a curl."
+  :slip  => "A slip loop weaves over and under, but doubled, so it backs out."
+}
+
+pub fn while_pulling(puzzle: Puzzle, call: Call) -> Text {
+  match call {
+    :too_slow => "Out of time. Pulling…"
+    :knot => if puzzle.is_pair { "You picked A. Pulling…" } else { "You said knot. Pulling…" }
+    :no_knot => if puzzle.is_pair { "You picked B. Pulling…" } else { "You said no knot. Pulling…" }
+  }
+}
+
+pub fn verdict(puzzle: Puzzle, call: Call) -> Text {
+  mark = if call == :too_slow {
+    "Too slow."
+  } else if is_right(puzzle, call) {
+    "Right!"
+  } else {
+    "Wrong."
+  }
+
+  if puzzle.is_pair {
+    return "{mark} {if puzzle.is_knotted { "A" } else { "B" }} is the knot."
+  }
+
+  if puzzle.is_knotted { "{mark} It's a knot." } else { "{mark} It falls free." }
+}
+
+pub fn explanation(puzzle: Puzzle, call: Call) -> Text {
+  kind = puzzle.twins.disguise
+  knot = knot_name(puzzle.twins.knotted)
+  if is_fooled(puzzle, call) { return "You took {loops_name(kind)} for a knot. {tip(kind)}" }
+  if puzzle.is_pair {
+    return "One crossing made the difference between {knot} and none."
+  }
+
+  if puzzle.is_knotted { return "The {loops_name(kind)} were hiding {knot}." }
+  "It was all {loops_name(kind)} and slack, one crossing away from {knot}."
+}
+
+fn knot_name(cord: Cord) -> Str {
+  match cord.history.origin {
+    :plain => "no knot"
+    :tied(knot, _) => knot.title
+  }
+}
+
+// Says what has just been undone, and what's left.
+pub fn caption(cord: Cord, undone: Int) -> Text {
+  frame = cord.frame_after(undone)
+  still = cord.still(frame)
+  crossings = still.diagram.crossing_count().with_noun("crossing", "crossings")
+  if frame == 0 {
+    return if cord.history.is_knotted() { "Knot" } else { "No knot" }
+  }
+
+  if cord.history.is_knotted() and frame < frames_per_motion { return "{crossings} · tightening" }
+  move = cord.history.moves.get(still.moves_made) else return crossings
+  "{crossings} · {deed(move.opposite())}"
+}
+
+table deed(move: Move) -> Str {
+  :twist(_)    => "twisted a curl"
+  :untwist(_)  => "untwisted a curl"
+  :overlap(_)  => "laid one strand on another"
+  :separate(_) => "drew two strands apart"
+  :slide(_)    => "slid past a crossing"
+}

@@ -1,0 +1,18 @@
+.reveal { grid-template: "words exit" 1fr "tools exit" auto / minmax(0, 1fr) 13rem; gap: 0.25rem 2.25rem }
+
+.words { grid-area: words; display: flex; flex-wrap: wrap; align-items: baseline; gap: 0.1rem 0.75rem }
+.words p { flex-basis: 100%; color: var(--faint); line-height: 1.3 }
+.right, .points { color: var(--free) }
+.wrong { color: var(--knot) }
+
+.tools { grid-area: tools; display: flex; align-items: center; gap: 0.75rem }
+.tools input { flex: 1; min-width: 0; accent-color: var(--gold) }
+.tools button[aria-pressed="true"] { background: var(--faint); color: var(--table) }
+
+.exit { grid-area: exit; height: 4.25rem; border-radius: 1rem; font-size: 1.25rem }
+
+@media (width < 46rem) and (orientation: portrait) {
+  .reveal { grid-template: "words" 1fr "tools" auto "exit" 3.25rem / minmax(0, 1fr); gap: 0.5rem }
+  .words p { font-size: 0.9rem }
+  .exit { height: 100% }
+}

@@ -1,0 +1,97 @@
+// A round once it's answered: the cord is pulled, and then the player can go back and forth.
+import icons { Icon }
+import ../game/game { Answer }
+import ../game/rounds { Puzzle }
+import ../game/words
+import ./frames { Stopwatch, frames_pulled, prefers_stillness }
+import ./mat { Mat, frames_to_pull }
+
+// `exit` labels the button that leaves. `on.verdict` is sent when the result is first shown.
+pub view Reveal(puzzle: Puzzle, answer: Answer, exit: Str, on.verdict, on.exit) {
+  var undone = 0
+  var has_verdict = false
+  var shows_twin = false
+  var has_used_slider = false
+  live total = frames_to_pull(puzzle, shows_twin: @shows_twin)
+
+  fn stop_at(frames: Int) {
+    @undone = frames
+    if not @has_verdict { on.verdict() }
+    @has_verdict = true
+  }
+
+  action pull() {
+    restart if running
+
+    var watch = Stopwatch()
+    @undone = 0
+    while @undone < @total {
+      @undone = min(frames_pulled(watch.tick(await Window.next_frame())), @total)
+    }
+
+    stop_at(@total)
+  }
+
+  fn take_hold(frames: Int) {
+    pull.stop()
+    stop_at(frames)
+  }
+
+  fn toggle_twin() {
+    @shows_twin = not @shows_twin
+    if prefers_stillness() { take_hold(0) } else { pull() }
+  }
+
+  task begin {
+    if prefers_stillness() { stop_at(@total) } else { pull() }
+  }
+
+  <section class="round" aria-label="Reveal">
+    <Mat puzzle={puzzle} undone={@undone} shows_twin={@shows_twin}/>
+    <div class="panel reveal">
+      <div class="words" role="status">
+        if @has_verdict {
+          <h2 class={if answer.points > 0 { "right" } else { "wrong" }}>
+            {words.verdict(puzzle, answer.call)}
+          </h2>
+          if answer.points > 0 { <b class="points">"+{answer.points}"</b> }
+          <p>{words.explanation(puzzle, answer.call)}</p>
+        } else {
+          <h2>{words.while_pulling(puzzle, answer.call)}</h2>
+        }
+      </div>
+      <div class="tools">
+        if @has_verdict {
+          <button class="icon" aria-label="Pull again" on.click={pull()}>
+            <Icon name={icons.rotate_ccw}/>
+          </button>
+        } else {
+          <button class="icon" aria-label="Skip" autofocus on.click={take_hold(@total)}>
+            <Icon name={icons.skip_forward}/>
+          </button>
+        }
+        <input
+          type="range"
+          aria-label="How far it's pulled"
+          min="0"
+          max={@total}
+          value={@undone}
+          on.input={
+            @has_used_slider = true
+            take_hold(value)
+          }
+        />
+        if not puzzle.is_pair {
+          <button disabled={not @has_verdict} aria-pressed={@shows_twin} on.click={toggle_twin()}>
+            "Show its twin"
+          </button>
+        }
+      </div>
+      if @has_verdict {
+        <button class="primary exit" autofocus={not @has_used_slider} on.click={on.exit()}>
+          {exit}
+        </button>
+      }
+    </div>
+  </section>
+}
