@@ -7,7 +7,7 @@ with test_tabs
 test "the clock counts down, and a right answer scores what's left on it" {
   tab = start_game(1)
   expect text_of(tab, "[role=timer]") == "10 s"
-  wait(3.6s)
+  wait(3.2s)
   expect text_of(tab, "[role=timer]") == "7 s"
   say(tab, shows_knot(tab))
   go_on(tab)
@@ -29,7 +29,7 @@ test "the clock stops while the tab is hidden" {
   tab.hide()
   wait(1m)
   tab.show()
-  wait(500ms)
+  wait(300ms)
   expect text_of(tab, "[role=timer]") == "10 s"
 }
 
@@ -97,7 +97,7 @@ test "pulling again doesn't score again" {
 test "when time runs out the cord is pulled anyway, and a late key does nothing" {
   tab = start_game(1)
   is_knot = shows_knot(tab)
-  wait(9.6s)
+  wait(9.2s)
   expect tab.is_visible("Knot")
   wait(1s)
   expect text_of(tab, "h2") == "Out of time. Pulling…"
@@ -111,4 +111,14 @@ test "someone who prefers less motion gets the result at once" {
   tab.set_reduced_motion(true)
   tab.click("Knot")
   expect tab.count(css(".taut")) == 1 and tab.is_visible("Next cord")
+}
+
+test "a double click on Next cord doesn't answer the next question" {
+  tab = start_game(1)
+  tab.click("Knot")
+  wait(8s)
+  tab.click("Next cord")
+  wait(150ms)
+  tab.click("No knot")
+  expect tab.is_visible("Will it pull into a knot?")
 }

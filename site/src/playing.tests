@@ -1,5 +1,5 @@
 // Helpers for the page tests, which play by looking at the drawing.
-import test_tabs { BrowserTab, becomes_true, css, open_tab }
+import test_tabs { BrowserTab, becomes_true, css, open_tab, wait }
 import ./pictures/reading { looks_knotted }
 
 pub fn start_game(number: Int, button: Str = "Play") -> BrowserTab {
@@ -12,6 +12,7 @@ pub fn start_game(number: Int, button: Str = "Play") -> BrowserTab {
 
 pub fn wait_for_question(tab: BrowserTab) {
   expect becomes_true(1s, () => tab.is_visible(css(".question")))
+  wait(400ms)
 }
 
 // `place` is 1 for the only cord or cord A, and 2 for cord B.
