@@ -1,3 +1,4 @@
+import widgets/dialog
 import ./screens/play { Play }
 import ./screens/title { Title }
 import ./session
@@ -5,5 +6,6 @@ import ./session
 view Page() {
   <main class="dark">
     if session.current is some(game) { <Play game={game}/> } else { <Title/> }
+    <dialog.ConfirmDialog/>
   </main>
 }

@@ -42,3 +42,19 @@ pub fn go_on(tab: BrowserTab) {
   tab.click("Next cord")
   wait_for_question(tab)
 }
+
+// Plays a whole game, getting just these rounds wrong, counting from 1. Returns whether the first
+// cord of each round looked knotted.
+pub fn play_through(tab: BrowserTab, wrong: [Int]) -> List<Bool> {
+  var knots = List<Bool>()
+  for round in 1..=12 {
+    is_knot = shows_knot(tab)
+    knots.push(is_knot)
+    say(tab, is_knot != wrong.has(round))
+    if round < 12 { go_on(tab) }
+  }
+
+  tab.click("Skip")
+  tab.click("See how you did")
+  knots
+}

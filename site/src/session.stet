@@ -2,6 +2,7 @@
 import worker
 import ./game/game { Call, Game }
 import ./game/rounds { GameNumber, deal, round_count }
+import ./memory
 
 pub var current: Game? = none
 
@@ -14,10 +15,21 @@ pub fn start(number: GameNumber, is_timed: Bool) {
   deal_ahead()
 }
 
+pub fn quit() {
+  deal_ahead.stop()
+  @current = none
+}
+
 pub fn random_number() -> GameNumber { 1 + Random.below(999_999) }
 
 pub fn answer(call: Call, seconds_left: u8) {
-  if edit @current is some(game) { _ = game.answer(call, seconds_left) }
+  var game = @current else return
+  if not game.answer(call, seconds_left) { return }
+  @current = game
+  memory.note_answer(game.puzzles[game.round].value, call)
+  if game.is_timed and game.answers.size == round_count {
+    memory.note_score(game.score(round_count))
+  }
 }
 
 pub fn see_verdict() {

@@ -4,6 +4,7 @@ import ../game/rounds { plans, round_count }
 import ../session
 import ./question { Question }
 import ./reveal { Reveal }
+import ./summary { Summary }
 
 pub view Play(game: Game) {
   <header>
@@ -31,7 +32,7 @@ pub view Play(game: Game) {
         on.exit={session.advance()}
       />
     }
-    :over => <p>"{game.right_count(round_count)} of {round_count} right"</p>
+    :over => <Summary game={game}/>
   }
 }
 

@@ -6,10 +6,18 @@ import ../game/words
 import ./frames { Stopwatch, frames_pulled, prefers_stillness }
 import ./mat { Mat, frames_to_pull }
 
-// `exit` labels the button that leaves. `on.verdict` is sent when the result is first shown.
-pub view Reveal(puzzle: Puzzle, answer: Answer, exit: Str, on.verdict, on.exit) {
+// `exit` labels the button that leaves. `on.verdict` is sent when the result is first shown. In a
+// review the player knows it already, so it isn't held back.
+pub view Reveal(
+  puzzle: Puzzle,
+  answer: Answer,
+  exit: Str,
+  is_review: Bool = false,
+  on.verdict,
+  on.exit,
+) {
   var undone = 0
-  var has_verdict = false
+  var has_verdict = is_review
   var shows_twin = false
   var has_used_slider = false
   live total = frames_to_pull(puzzle, shows_twin: @shows_twin)

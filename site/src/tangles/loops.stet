@@ -1,4 +1,5 @@
 // The kinds of loop that disguise a cord, and how each is pulled out of it.
+import json { Json }
 import random { Rng }
 import ../shapes/curve { heading, restrung, spliced, through }
 import ../shapes/point { Point, point }
@@ -12,6 +13,8 @@ pub table Loop | fewest: Int | most: Int {
   coil         | 3           | 7
   slip         | 4           | 6
 }
+
+Loop is Json
 
 // `from` is the old shape, with beads crowded together where the loop will come from.
 pub data Gesture { from: List<Point>, to: List<Point>, grip: Grip }

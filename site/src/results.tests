@@ -1,0 +1,88 @@
+// Page tests of whole games, and of what's remembered from them.
+import test_tabs { css, open_tab, wait }
+import ./playing { go_on, play_through, points_of, say, shows_knot, start_game, text_of }
+
+with test_tabs
+
+test "a player who reads each drawing correctly gets every round right" {
+  set_time_limit(120s)
+  tab = start_game(each(11, 12), "Play with no clock")
+  _ = play_through(tab, wrong: [])
+  expect text_of(tab, "h2") == "12 of 12 right"
+  expect text_of(tab, ".best") == "1,200 points, with no clock."
+  expect text_of(tab, ".report h3") == "No loop has fooled you yet"
+  crossings = List.filled_by(12, n => tab.count(css(".tile:nth-child({n + 1}) .bridge")))
+  expect crossings == [4, 5, 6, 6, 7, 7, 9, 8, 10, 11, 13, 12]
+}
+
+test "the results count only the free cords that were taken for knots" {
+  set_time_limit(120s)
+  tab = start_game(3)
+  knots = play_through(tab, wrong: [2, 4, 6, 9, 10])
+
+  // Rounds 4 and 9 were real knots, and rounds 6, 8, 10 and 12 were pairs.
+  expect knots == [false, false, false, true, true, false, true, true, true, false, true, false]
+  expect text_of(tab, "h2") == "7 of 12 right"
+  expect text_of(tab, ".best") == "1,400 points. That's your best yet!"
+  expect text_of(tab, ".missed") == "No knot | Knot | Twins | Knot | Twins"
+  expect text_of(tab, ".report h3") == "You fall for folds most"
+  expect text_of(tab, ".kind") == "folds | curls | twists | coils | slip loops"
+  expect text_of(tab, ".tally") == "2 of 2 | 1 of 2 | 0 of 2 | 0 of 1 | none judged yet"
+  expect tab.attribute(css("li:nth-child(2) .bar div"), "style") is some(style)
+    and style.contains("50%")
+
+  // The record outlasts a reload, and a worse game doesn't replace the best.
+  tab.reload()
+  tab.click("Play")
+  wait(400ms)
+  _ = play_through(tab, wrong: [1, 2, 3, 4, 5, 6, 7, 8, 9, 10, 11])
+  expect text_of(tab, ".best") == "240 points. Your best is 1,400."
+  expect text_of(tab, ".tally") == "4 of 4 | 3 of 4 | 2 of 4 | 0 of 2 | none judged yet"
+
+  tab.click("Forget my record")
+  tab.click("Cancel")
+  expect text_of(tab, ".report h3") == "You fall for folds most"
+  tab.click("Forget my record")
+  tab.click("Forget")
+  expect text_of(tab, ".report h3") == "No loop has fooled you yet"
+}
+
+test "a cord can be reviewed without changing the record, and the next game starts afresh" {
+  set_time_limit(120s)
+  tab = start_game(3, "Play with no clock")
+  first_cord = points_of(tab, ".whole")
+  _ = play_through(tab, wrong: [6])
+  tallies = text_of(tab, ".tally")
+  tab.click("Round 6: Twins, missed")
+  expect text_of(tab, "dialog h2") == "Wrong. B is the knot."
+  expect text_of(tab, "dialog .words p").starts_with("You took curls for a knot.")
+  expect shows_knot(tab, place: 2) and tab.count(css(".ring")) == 2
+  wait(10s)
+  expect text_of(tab, ".caption") == "No knot | Knot"
+  tab.click("Close")
+  expect text_of(tab, ".tally") == tallies
+
+  tab.click("Play again")
+  wait(1s)
+  expect text_of(tab, ".score") == "0 points" and tab.count(css(".pip.right, [role=timer]")) == 0
+  expect points_of(tab, ".whole") != first_cord
+}
+
+test "two tabs add to the same record" {
+  (one, other) = (start_game(3), start_game(3))
+  one.click("Knot")
+  other.click("No knot")
+  expect one.stored(:local, "knot-or-no-knot") is some(saved)
+    and saved.contains(`"seen":2,"mistaken":1`)
+}
+
+test "a saved record that can't be true is set aside" {
+  tab = open_tab("/?game=3")
+  tab.store(:local, "knot-or-no-knot", `{"tallies":{"curl":{"seen":1,"mistaken":5}}}`)
+  tab.click("Play")
+  wait(400ms)
+  say(tab, true)
+  go_on(tab)
+  expect tab.stored(:local, "knot-or-no-knot") is some(saved)
+    and saved.contains(`"seen":1,"mistaken":1`)
+}

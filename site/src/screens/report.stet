@@ -1,0 +1,49 @@
+// Which kinds of loop the player mistakes for knots, over all their games.
+import widgets/dialog
+import ../game/record { Record, Tally }
+import ../game/words { loops_name, tip }
+import ../memory
+import ../pictures/loop_icon { LoopIcon }
+import ../tangles/loops { Loop }
+
+pub view Report(record: Record) {
+  action forget() {
+    skip if running
+
+    detail = "This clears your best score and your counts for each kind of loop."
+    if await dialog.confirm(
+      "Forget your record?",
+      detail: detail,
+      accept: "Forget",
+      is_destructive: true,
+    ) {
+      memory.forget()
+    }
+  }
+
+  <section class="report">
+    <h3>
+      match record.weakness() {
+        some(kind) => "You fall for {loops_name(kind)} most"
+        none => "No loop has fooled you yet"
+      }
+    </h3>
+    <p class="lead">"How often you've called a free cord a knot, over all your games."</p>
+    <ol>
+      for kind in record.ranking() key kind.name { <Row kind={kind} tally={record.tally(kind)}/> }
+    </ol>
+    <button class="link" on.click={forget()}>"Forget my record"</button>
+  </section>
+}
+
+view Row(kind: Loop, tally: Tally) {
+  <li>
+    <LoopIcon kind={kind}/>
+    <b class="kind">{loops_name(kind)}</b>
+    <span class="tally">
+      if tally.seen == 0 { "none judged yet" } else { "{tally.mistaken} of {tally.seen}" }
+    </span>
+    <div class="bar"><div style.width="{tally.percent()}%"></div></div>
+    <small>{tip(kind)}</small>
+  </li>
+}

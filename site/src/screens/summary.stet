@@ -1,0 +1,80 @@
+// The end of a game: the score, every cord to look at again, and the loops that fooled the player.
+import icons { Icon }
+import widgets/dialog
+import ../game/game { Answer, Game }
+import ../game/rounds { Puzzle, round_count }
+import ../memory
+import ../pictures/earphones { Earphones }
+import ../session
+import ./report { Report }
+import ./reveal { Reveal }
+
+pub view Summary(game: Game) {
+  var reviewed: Int? = none
+
+  <section class="summary" aria-label="Results" tabindex="-1" autofocus>
+    <div class="result">
+      <div>
+        <h2>"{game.right_count(round_count)} of {round_count} right"</h2>
+        <p class="best">{best_line(game, memory.record.best_score)}</p>
+      </div>
+      <div class="row">
+        <button class="primary" on.click={session.start(session.random_number(), game.is_timed)}>
+          "Play again"
+        </button>
+        <button on.click={session.quit()}>"Back to the start"</button>
+      </div>
+    </div>
+    <div class="cords">
+      <h3>"Your cords"</h3>
+      <p>"Pick one to pull it again."</p>
+      <div class="tiles">
+        for round, answer in game.answers key round {
+          <Tile
+            round={round}
+            puzzle={game.puzzles[round].value}
+            answer={answer}
+            on.pick={@reviewed = round}
+          />
+        }
+      </div>
+    </div>
+    <Report record={memory.record}/>
+    if @reviewed is some(round) {
+      <dialog.Dialog class="review" aria-label="Round {round + 1}" on.close={@reviewed = none}>
+        <Reveal
+          puzzle={game.puzzles[round].value}
+          answer={game.answers[round]}
+          exit="Close"
+          is_review={true}
+          on.exit={@reviewed = none}
+        />
+      </dialog.Dialog>
+    }
+  </section>
+}
+
+fn best_line(game: Game, best: Int) -> Text {
+  score = game.score(round_count)
+  points = "{score.with_commas()} points"
+  if not game.is_timed { return "{points}, with no clock." }
+  if score < best { return "{points}. Your best is {best.with_commas()}." }
+  if score > 0 { "{points}. That's your best yet!" } else { "{points}." }
+}
+
+view Tile(round: Int, puzzle: Puzzle, answer: Answer, on.pick) {
+  live is_right = answer.points > 0
+  live truth = if puzzle.is_pair { "Twins" } else if puzzle.is_knotted { "Knot" } else { "No knot" }
+
+  <button
+    class="plain tile"
+    class.missed={not @is_right}
+    aria-label="Round {round + 1}: {@truth}, {if @is_right { "right" } else { "missed" }}"
+    on.click={on.pick()}
+  >
+    <Earphones cord={puzzle.cord()} label="Cord {round + 1}"/>
+    <span>
+      <Icon name={if @is_right { icons.check } else { icons.x }}/>{@truth}
+    </span>
+  </button>
+}
