@@ -1,4 +1,4 @@
-import test_tabs { css, wait }
+import test_tabs { becomes_true, css, open_tab, wait }
 import ./pictures/reading { dots_of }
 import ./playing { go_on, points_of, say, shows_knot, start_game, text_of }
 
@@ -121,4 +121,22 @@ test "a double click on Next cord doesn't answer the next question" {
   wait(150ms)
   tab.click("No knot")
   expect tab.is_visible("Will it pull into a knot?")
+}
+
+test "the first screen pulls a free cord and then its knotted twin, and then rests" {
+  tab = open_tab("/")
+  tab.set_frame_rate(5)
+  expect not shows_knot(tab)
+  expect becomes_true(10s, () => text_of(tab, ".caption") == "No knot")
+  expect becomes_true(20s, () => text_of(tab, ".caption") == "Knot")
+  wait(10s)
+  expect tab.count(css(".caption")) == 0 and tab.count(css(".bridge")) == 8 and shows_knot(tab)
+}
+
+test "a link that names no real game is ignored" {
+  tab = open_tab("/?game={each("0", "1000000", "cord", "")}")
+  expect tab.count(css(".note")) == 0
+  tab.click("Play")
+  wait(400ms)
+  expect tab.is_visible("No knot")
 }

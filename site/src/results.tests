@@ -86,3 +86,27 @@ test "a saved record that can't be true is set aside" {
   expect tab.stored(:local, "knot-or-no-knot") is some(saved)
     and saved.contains(`"seen":1,"mistaken":1`)
 }
+
+test "a challenge link deals a friend the same cords, and is left behind afterward" {
+  set_time_limit(120s)
+  tab = open_tab("/")
+  tab.click("Play")
+  wait(400ms)
+  first_cord = points_of(tab, ".whole")
+  _ = play_through(tab, wrong: [])
+  tab.click("Challenge a friend")
+  (_, some(query)) = (tab.copied() else "").cut('?') else panic("no link was copied")
+  expect text_of(tab, ".notice").ends_with(query)
+
+  friend = open_tab("/?{query}", browser: "friend")
+  expect text_of(friend, ".note").starts_with("This is game") and friend.count(css(".best")) == 0
+  friend.click("Play")
+  wait(400ms)
+  expect points_of(friend, ".whole") == first_cord
+  _ = play_through(friend, wrong: [])
+  friend.click("Back to the start")
+  expect friend.count(css(".note")) == 0
+
+  // The clocks add up to 132 seconds, and each answer takes part of one.
+  expect text_of(friend, ".best") == "Your best is 2,400 points."
+}

@@ -2,6 +2,7 @@
 import worker
 import ./game/game { Call, Game }
 import ./game/rounds { GameNumber, deal, round_count }
+import ./links
 import ./memory
 
 pub var current: Game? = none
@@ -15,7 +16,13 @@ pub fn start(number: GameNumber, is_timed: Bool) {
   deal_ahead()
 }
 
+pub fn play_again(is_timed: Bool) {
+  links.leave_linked_game()
+  start(random_number(), is_timed)
+}
+
 pub fn quit() {
+  links.leave_linked_game()
   deal_ahead.stop()
   @current = none
 }

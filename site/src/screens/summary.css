@@ -10,6 +10,8 @@
 .result { grid-column: 1 / -1; display: flex; flex-wrap: wrap; align-items: center; justify-content: space-between; gap: 1rem }
 .result h2 { font-size: clamp(2.2rem, 6vw, 3.4rem); line-height: 1.1 }
 .result button { height: 3rem; padding-inline: 1.25rem }
+.notice { flex-basis: 100%; color: var(--faint); text-align: end; overflow-wrap: anywhere }
+.notice:empty { margin-top: -1rem }
 .best { color: var(--gold); font-size: 1.15rem }
 
 .cords p { margin-block: 0.25rem 1rem; color: var(--faint); font-size: 0.9rem }

@@ -3,6 +3,7 @@ import icons { Icon }
 import widgets/dialog
 import ../game/game { Answer, Game }
 import ../game/rounds { Puzzle, round_count }
+import ../links
 import ../memory
 import ../pictures/earphones { Earphones }
 import ../session
@@ -11,6 +12,18 @@ import ./reveal { Reveal }
 
 pub view Summary(game: Game) {
   var reviewed: Int? = none
+  var notice = ""
+
+  action share() {
+    skip if running
+
+    link = links.link_to(game.number)
+    @notice = if await Clipboard.write(link) {
+      "Copied. This link deals the same cords: {link}"
+    } else {
+      "Send this link, which deals the same cords: {link}"
+    }
+  }
 
   <section class="summary" aria-label="Results" tabindex="-1" autofocus>
     <div class="result">
@@ -19,11 +32,11 @@ pub view Summary(game: Game) {
         <p class="best">{best_line(game, memory.record.best_score)}</p>
       </div>
       <div class="row">
-        <button class="primary" on.click={session.start(session.random_number(), game.is_timed)}>
-          "Play again"
-        </button>
+        <button class="primary" on.click={session.play_again(game.is_timed)}>"Play again"</button>
+        <button on.click={share()}>"Challenge a friend"</button>
         <button on.click={session.quit()}>"Back to the start"</button>
       </div>
+      <p class="notice" role="status">{@notice}</p>
     </div>
     <div class="cords">
       <h3>"Your cords"</h3>

@@ -1,0 +1,18 @@
+// A link that names a game, so that a friend can play the same cords.
+import browser
+import router
+import ./game/rounds { GameNumber }
+
+pub fn linked_game() -> GameNumber? {
+  text = try router.query("game")
+  GameNumber.of(try text.to_int())
+}
+
+pub fn link_to(number: GameNumber) -> Text {
+  "{window.location.origin}{window.location.pathname}?game={number}"
+}
+
+// Once a linked game has been played, the next one should be new.
+pub fn leave_linked_game() {
+  if router.query("game") is not none { router.replace("?") }
+}
