@@ -140,3 +140,22 @@ test "a link that names no real game is ignored" {
   wait(400ms)
   expect tab.is_visible("No knot")
 }
+
+test "clicking about at random breaks nothing" {
+  set_time_limit(120s)
+  tab = open_tab("/")
+  tab.set_frame_rate(4)
+  tab.run_random_steps(150)
+}
+
+test "a question and its reveal fit the screen, with the cord in the same place" {
+  tab = start_game(3)
+  (width, height) = each((360, 640), (800, 380), (1280, 800))
+  tab.resize(width, height)
+  mat = tab.bounding_box(css(".mat"))
+  tab.click("Knot")
+  tab.click("Skip")
+  expect tab.bounding_box(css(".mat")) == mat and not tab.overflows_horizontally(css("html"))
+  (words, exit) = (tab.bounding_box(css(".words")), tab.bounding_box("Next cord"))
+  expect not words.overlaps(mat) and exit.y + exit.height <= F64(height)
+}
