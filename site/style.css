@@ -45,3 +45,9 @@ button:not(.primary, .choice, .plain, .link) { border-color: transparent; backgr
 @media (width < 46rem) and (orientation: portrait) {
   .round { grid-template-rows: minmax(0, 1fr) 11.5rem }
 }
+
+@media (height < 32rem) and (orientation: landscape) {
+  main { gap: 0.4rem; padding-block: 0.4rem }
+  .round { grid-template-rows: minmax(0, 1fr) 6.25rem; gap: 0.4rem }
+  .panel h2 { font-size: 1.1rem }
+}

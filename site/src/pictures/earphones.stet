@@ -1,19 +1,30 @@
 // The picture of a pair of earphones, at one moment of being pulled.
 import ../shapes/point { Point }
-import ../shapes/readable { cord_width, gap_width, table_height, table_width }
+import ../shapes/readable { cord_width, gap_width }
 import ../tangles/cord { Cord }
 import ../tangles/motion { frames_per_motion }
+import ./camera { close_up, wide_view }
 import ./drawing { drawing }
 
 // How far each end has gone by the time that the cord is taut. The view draws back to follow them.
 const pull_distance = 80.0
 
-// `undone` is how many frames of the tangling have been played backward. `ring` marks a spot.
-pub view Earphones(cord: Cord, label: Str, undone: Int = 0, ring: Point? = none) {
+// `undone` is how many frames of the tangling have been played backward. `ring` marks a spot. A
+// close-up starts on the tangle alone, and draws back as it's pulled.
+pub view Earphones(
+  cord: Cord,
+  label: Str,
+  undone: Int = 0,
+  ring: Point? = none,
+  is_close_up: Bool = false,
+) {
   live frame = cord.frame_after(undone)
   live still = cord.still(@frame)
   live lines = drawing(@still)
-  live reach = pull_distance * (1.0 - F64(@frame) / F64(cord.last_frame()))
+  live progress = 1.0 - F64(@frame) / F64(cord.last_frame())
+  live reach = pull_distance * @progress
+  live first_shot = if is_close_up { close_up(cord.shape()) } else { wide_view(0.0) }
+  live shot = @first_shot.toward(wide_view(pull_distance), @progress)
 
   // The gaps close up a little as a knot bites.
   live slack = if cord.history.is_knotted() {
@@ -26,7 +37,7 @@ pub view Earphones(cord: Cord, label: Str, undone: Int = 0, ring: Point? = none)
 
   <svg
     class="earphones"
-    viewBox="{-@reach} 0 {table_width + 2.0 * @reach} {table_height}"
+    viewBox="{@shot.corner.x} {@shot.corner.y} {@shot.size.x} {@shot.size.y}"
     role="img"
     aria-label={label}
   >

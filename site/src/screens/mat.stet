@@ -5,16 +5,40 @@ import ../pictures/earphones { Earphones }
 import ../shapes/point { Point }
 import ../tangles/cord { Cord }
 
+// Two whole cords on such a screen would have gaps too small to see.
+const small_screen = "(width < 46rem), (height < 32rem)"
+
 // `undone` is none while the question is open, and then nothing on the mat hints at the answer.
 pub view Mat(puzzle: Puzzle, undone: Int? = none, shows_twin: Bool = false) {
+  var is_cramped = Window.matches_media(small_screen)
+
+  task follow_window {
+    loop {
+      await Window.wait_for(["resize"])
+      @is_cramped = Window.matches_media(small_screen)
+    }
+  }
+
   <div class="mat">
     if puzzle.is_pair or shows_twin {
       ring = if undone is some(frames) { puzzle.twins.switched_spot(frames) } else { none }
       (first, second) = if puzzle.is_pair { ("A", "B") } else { ("Your cord", "Its twin") }
-      <Place cord={puzzle.cord()} name={first} undone={undone} ring={ring}/>
-      <Place cord={puzzle.twin()} name={second} undone={undone} ring={ring}/>
+      <Place
+        cord={puzzle.cord()}
+        name={first}
+        undone={undone}
+        ring={ring}
+        is_close_up={@is_cramped}
+      />
+      <Place
+        cord={puzzle.twin()}
+        name={second}
+        undone={undone}
+        ring={ring}
+        is_close_up={@is_cramped}
+      />
     } else {
-      <Place cord={puzzle.cord()} name="" undone={undone} ring={none}/>
+      <Place cord={puzzle.cord()} name="" undone={undone} ring={none} is_close_up={false}/>
     }
   </div>
 }
@@ -25,7 +49,7 @@ pub fn frames_to_pull(puzzle: Puzzle, shows_twin: Bool = false) -> Int {
   if puzzle.is_pair or shows_twin { max(own, puzzle.twin().last_frame()) } else { own }
 }
 
-view Place(cord: Cord, name: Str, undone: Int?, ring: Point?) {
+view Place(cord: Cord, name: Str, undone: Int?, ring: Point?, is_close_up: Bool) {
   live is_taut = cord.frame_after(undone else 0) == 0
 
   <div class="place" class.taut={@is_taut} class.knotted={@is_taut and cord.history.is_knotted()}>
@@ -36,6 +60,7 @@ view Place(cord: Cord, name: Str, undone: Int?, ring: Point?) {
         label={if name == "" { "An earphone cord" } else { "Earphones: {name}" }}
         undone={undone else 0}
         ring={ring}
+        is_close_up={is_close_up}
       />
     </div>
     if undone is some(frames) { <p class="caption">{caption(cord, frames)}</p> }

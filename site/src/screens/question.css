@@ -1,4 +1,4 @@
-.question { grid-template-columns: 1fr 13rem 13rem }
+.question { grid-template-columns: 1fr repeat(2, clamp(9rem, 22vw, 13rem)) }
 .prompt { display: grid; gap: 0.6rem; padding-inline-end: 1.5rem }
 
 .clock { display: flex; align-items: center; gap: 0.75rem; color: var(--gold) }

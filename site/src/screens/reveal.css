@@ -16,3 +16,9 @@
   .words p { font-size: 0.9rem }
   .exit { height: 100% }
 }
+
+@media (height < 32rem) and (orientation: landscape) {
+  .reveal { grid-template-columns: minmax(0, 1fr) 10rem; column-gap: 1rem }
+  .words p { font-size: 0.85rem }
+  .exit { font-size: 1rem }
+}

@@ -1,0 +1,32 @@
+// Which part of the table is in view.
+import ../shapes/crossings { silhouette }
+import ../shapes/point { Point, point }
+import ../shapes/readable { table_height, table_width }
+
+pub data View { corner: Point, size: Point }
+
+const close_up_margin = 22.0
+
+// The whole table, and this much more at each end.
+pub fn wide_view(reach: F64) -> View {
+  View { corner: point(-reach, 0.0), size: point(table_width + 2.0 * reach, table_height) }
+}
+
+// All of the cord from its first crossing to its last. The rest can't change the answer.
+pub fn close_up(beads: [Point]) -> View {
+  places = silhouette(beads).places
+  (some(first), some(last)) = (places.first(), places.last()) else return wide_view(0.0)
+  tangled = beads[first.floor().to_int_clamped()..=last.ceil().to_int_clamped()]
+  var low = tangled[0], high = tangled[0]
+  for bead in tangled {
+    low = point(min(low.x, bead.x), min(low.y, bead.y))
+    high = point(max(high.x, bead.x), max(high.y, bead.y))
+  }
+
+  margin = point(close_up_margin, close_up_margin)
+  View { corner: low.minus(margin), size: high.minus(low).plus(margin.times(2.0)) }
+}
+
+pub fn View.toward(self, other: View, share: F64) -> View {
+  View { corner: @corner.toward(other.corner, share), size: @size.toward(other.size, share) }
+}
