@@ -30,14 +30,15 @@ pub fn decoy(take diagram: Diagram, take beads: List<Point>, edit rng: Rng) -> C
   }
 }
 
-// Looks for a stretch of cord that can be pulled in so that it leaves fewer crossings.
+// Looks for a stretch of cord that can be pulled in to leave one or two fewer crossings. More at
+// once would be hard to follow.
 fn find_pull(diagram: Diagram, beads: [Point], edit rng: Rng) -> Motion? {
   for _ in 0..most_pulls_tried {
     (one, other) = (rng.between(2, beads.size - 3), rng.between(2, beads.size - 3))
     (start, end) = (min(one, other), max(one, other))
     if end - start < 8 { continue }
     pulled = spliced(beads, start, end, shortcut(beads, start, end, 40.0 + 260.0 * rng.float()))
-    if not (1 <= diagram.crossing_count() - crossings(pulled).size <= 3) { continue }
+    if not (1 <= diagram.crossing_count() - crossings(pulled).size <= 2) { continue }
     if not is_smooth(evened(pulled)) { continue }
     if simplifying(diagram, beads, pulled, Grip { start, end }) is some(pull) { return pull }
   }
