@@ -14,5 +14,5 @@ pub fn link_to(number: GameNumber) -> Text {
 
 // Once a linked game has been played, the next one should be new.
 pub fn leave_linked_game() {
-  if router.query("game") is not none { router.replace("?") }
+  if router.query("game") is not none { router.replace("./") }
 }

@@ -1,8 +1,11 @@
 // The kinds of loop that disguise a cord, and how each is pulled out of it.
 import json { Json }
 import random { Rng }
+import ../knots/moves { Move }
+import ../shapes/crossings { silhouette }
 import ../shapes/curve { heading, restrung, spliced, through }
 import ../shapes/point { Point, point }
+import ./cord { Cord }
 import ./motion { Grip }
 
 // `fewest` and `most` are the crossings that one such loop may add.
@@ -52,6 +55,33 @@ pub fn gesture(kind: Loop, beads: [Point], previous: Grip?, edit rng: Rng) -> Ge
       goes_over: if kind == :slip { [goes_over, not goes_over] } else { [goes_over] },
     },
   }
+}
+
+// A loop can turn into something else as it settles. The player's record goes by its kind, so it's
+// kept only if it was made by the moves that make that kind.
+pub fn is_made_by(kind: Loop, moves: [Move]) -> Bool {
+  if moves.any(move => move is :untwist(_) | :separate(_)) { return false }
+  twists = moves.count(move => move is :twist(_))
+  overlaps = moves.count(move => move is :overlap(_))
+  match kind {
+    :curl | :twist => twists == 1 and overlaps == 0
+    :fold => twists == 0 and overlaps >= 1
+    :coil => twists == 1 and overlaps >= 1
+    :slip => twists == 0 and overlaps >= 2
+  }
+}
+
+// A loop that's pulled out from beside a crossing can take that along, and then it may look woven.
+pub fn lies_like(kind: Loop, cord: Cord, grip: Grip) -> Bool {
+  places = silhouette(cord.shape()).places
+  is_held = places.map(along => F64(grip.start) <= along <= F64(grip.end))
+  var goes_over = false, goes_under = false
+  for at, pass in cord.diagram().passes {
+    if not is_held[at] or is_held[pass.partner] { continue }
+    if pass.is_over { goes_over = true } else { goes_under = true }
+  }
+
+  (goes_over and goes_under) == (kind == :slip)
 }
 
 fn outline(kind: Loop, edit rng: Rng) -> List<(F64, F64)> {

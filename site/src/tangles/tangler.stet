@@ -9,7 +9,7 @@ import ../shapes/readable { is_readable }
 import ../shapes/settle { settled }
 import ./cord { Cord }
 import ./decoy { decoy }
-import ./loops { Loop, gesture }
+import ./loops { Loop, gesture, is_made_by, lies_like }
 import ./motion { Grip, watch }
 import ./poses { center, loose, tightened }
 import ./twins { Twins }
@@ -96,5 +96,8 @@ fn with_loop(twins: Twins, missing: Int, previous: Grip?, edit rng: Rng) -> (Twi
   shape = settled(made.to)
   if crossings(shape).size != count or not is_readable(shape) { return none }
   motion = try watch(twins.free.diagram(), made.from, shape, made.grip)
-  (try Twins.of(try twins.knotted.after(motion), try twins.free.after(motion), kind), made.grip)
+  if not is_made_by(kind, motion.moves.map(timed => timed.move)) { return none }
+  (knotted, free) = (try twins.knotted.after(motion), try twins.free.after(motion))
+  if not lies_like(kind, knotted, made.grip) or not lies_like(kind, free, made.grip) { return none }
+  (try Twins.of(knotted, free, kind), made.grip)
 }

@@ -74,3 +74,23 @@ test "the marked spot is the crossing that differs, until the twins part ways" {
   for undone in 0..twins.knotted.last_frame() by 7 { _ = twins.switched_spot(undone) }
   expect twins.switched_spot(twins.knotted.last_frame()) is none
 }
+
+// Whether the last loop is on top, at each crossing that it made with the rest of the cord.
+fn levels_of_last_loop(cord: Cord) -> List<Bool> {
+  motion = cord.motions[cord.motions.size - 1]
+  places = silhouette(cord.shape()).places
+  is_held = places.map(along => F64(motion.grip.start) <= along <= F64(motion.grip.end))
+  var levels = List<Bool>()
+  for at, pass in cord.diagram().passes {
+    if is_held[at] and not is_held[pass.partner] { levels.push(pass.is_over) }
+  }
+
+  levels
+}
+
+test "a slip loop goes both over and under, and a fold or a coil keeps to one level" {
+  (count, kind) = each((7, Loop.slip), (5, Loop.fold), (6, Loop.coil))
+  twins = tangle(count, kind, each(0..20)) else panic("no tangle was found")
+  levels = levels_of_last_loop(twins.free)
+  expect (levels.has(true) and levels.has(false)) == (kind == :slip)
+}
