@@ -12,7 +12,7 @@ test "a player who reads each drawing correctly gets every round right" {
   expect text_of(tab, ".best") == "1,200 points, with no clock."
   expect text_of(tab, ".report h3") == "No loop has fooled you yet"
   crossings = List.filled_by(12, n => tab.count(css(".tile:nth-child({n + 1}) .bridge")))
-  expect crossings == [4, 5, 6, 6, 7, 7, 9, 8, 10, 11, 13, 12]
+  expect crossings == [4, 5, 6, 6, 7, 7, 8, 8, 10, 11, 12, 12]
 }
 
 test "the results count only the free cords that were taken for knots" {

@@ -15,11 +15,11 @@ pub const plans: [Plan; 12] = [
   Plan { crossing_count: 6, disguise: :coil, seconds: 8 },
   Plan { crossing_count: 7, disguise: :slip, seconds: 10 },
   Plan { crossing_count: 7, disguise: :curl, seconds: 12, is_pair: true },
-  Plan { crossing_count: 9, disguise: :fold, seconds: 10 },
+  Plan { crossing_count: 8, disguise: :fold, seconds: 10 },
   Plan { crossing_count: 8, disguise: :twist, seconds: 12, is_pair: true },
   Plan { crossing_count: 10, disguise: :coil, seconds: 12 },
   Plan { crossing_count: 11, disguise: :fold, seconds: 15, is_pair: true },
-  Plan { crossing_count: 13, disguise: :slip, seconds: 12 },
+  Plan { crossing_count: 12, disguise: :slip, seconds: 12 },
   Plan { crossing_count: 12, disguise: :coil, seconds: 15, is_pair: true },
 ]
 

@@ -1,0 +1,39 @@
+import ../knots/determinant { determinant }
+import ./rounds { deal }
+
+test "the verdict and its explanation fit the answer and the call" {
+  dealt = deal(1, 1)
+  fooled = "You took folds for a knot. A fold stays all on top or all beneath, so it slides off."
+  hidden = "The folds were hiding an overhand knot."
+  loose = "It was all folds and slack, one crossing away from an overhand knot."
+  twins = "One crossing made the difference between an overhand knot and none."
+  (is_pair, is_knotted, call, heading, detail) = each(
+    (false, true, Call.knot, "Right! It's a knot.", hidden),
+    (false, true, Call.no_knot, "Wrong. It's a knot.", hidden),
+    (false, false, Call.knot, "Wrong. It falls free.", fooled),
+    (false, false, Call.no_knot, "Right! It falls free.", loose),
+    (false, false, Call.too_slow, "Too slow. It falls free.", loose),
+    (true, true, Call.knot, "Right! A is the knot.", twins),
+    (true, true, Call.no_knot, "Wrong. A is the knot.", fooled),
+    (true, false, Call.no_knot, "Right! B is the knot.", twins),
+  )
+  puzzle = Puzzle { ..dealt, is_knotted, is_pair }
+  expect verdict(puzzle, call) == heading and explanation(puzzle, call) == detail
+}
+
+test "the page repeats the call that was made" {
+  (single, pair) = (deal(1, 0), deal(1, 5))
+  expect while_pulling(single, :knot) == "You said knot. Pulling…"
+  expect while_pulling(single, :no_knot) == "You said no knot. Pulling…"
+  expect while_pulling(pair, :knot) == "You picked A. Pulling…"
+  expect while_pulling(pair, :no_knot) == "You picked B. Pulling…"
+}
+
+test "a knot is called by its right name" {
+  cord = deal(each(1..=8), 5).twins.knotted
+  expect knot_name(cord) == match determinant(cord.diagram().passes) {
+    3 => "an overhand knot"
+    5 => "a figure-eight knot"
+    else => "a figure-nine knot"
+  }
+}
