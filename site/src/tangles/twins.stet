@@ -1,5 +1,6 @@
 // Every tangle is made twice over: once from a known knot, and once from a plain cord. The two have
 // the same shape, and differ only in which strand is on top at one crossing.
+import ../knots/diagram { Diagram }
 import ../shapes/crossings { silhouette }
 import ../shapes/curve { place }
 import ../shapes/point { Point }
@@ -16,8 +17,18 @@ pub type Twins {
 }
   claim @knotted.history.origin != :plain and @free.history.origin == :plain
   claim @knotted.shape() == @free.shape() and is_readable(@free.shape())
-  claim @free.diagram() == @knotted.diagram().with_switch(@switched)
+  claim differ_only_at(@knotted.diagram(), @free.diagram(), @switched)
   claim silhouette(@free.shape()).outline == @free.diagram().outline()
+
+spec fn differ_only_at(one: Diagram, other: Diagram, switched: Int) -> Bool {
+  0 <= switched < one.passes.size
+    and one.passes.size == other.passes.size
+    and every at, pass in one.passes {
+      is_switched = at == switched or pass.partner == switched
+      other.passes[at].partner == pass.partner
+        and (other.passes[at].is_over != pass.is_over) == is_switched
+    }
+}
 
 // This is the only way to make twins. It returns none unless they keep all the rules above.
 pub fn Twins.of(take knotted: Cord, take free: Cord, disguise: Loop) -> Twins? {
@@ -29,6 +40,7 @@ pub fn Twins.of(take knotted: Cord, take free: Cord, disguise: Loop) -> Twins? {
   if knotted.shape() != free.shape() or not is_readable(free.shape()) { return none }
   if silhouette(free.shape()).outline != free.diagram().outline() { return none }
   switched = free.diagram().passes.common_prefix(knotted.diagram().passes).size
+  if switched == knotted.diagram().passes.size { return none }
   if free.diagram() != knotted.diagram().with_switch(switched) { return none }
   Twins { knotted, free, switched, disguise }
 }
