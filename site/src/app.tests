@@ -9,6 +9,11 @@ test "the clock counts down, and a right answer scores what's left on it" {
   expect text_of(tab, "[role=timer]") == "10 s"
   wait(3.2s)
   expect text_of(tab, "[role=timer]") == "7 s"
+  (_, some(width)) = (tab.attribute(css(".track div"), "style") else "").cut(':') else {
+    panic("the clock's bar has no width")
+  }
+
+  expect width.trim().starts_with("6")  // There's between 60% and 70% left.
   say(tab, shows_knot(tab))
   go_on(tab)
   expect text_of(tab, ".score") == "160 points"

@@ -13,6 +13,10 @@ test "a player who reads each drawing correctly gets every round right" {
   expect text_of(tab, ".report h3") == "No loop has fooled you yet"
   crossings = List.filled_by(12, n => tab.count(css(".tile:nth-child({n + 1}) .bridge")))
   expect crossings == [4, 5, 6, 6, 7, 7, 8, 8, 10, 11, 12, 12]
+
+  // A game with no clock doesn't set a best score.
+  tab.click("Back to the start")
+  expect tab.is_visible("Play") and tab.count(css(".best")) == 0
 }
 
 test "the results count only the free cords that were taken for knots" {

@@ -1,0 +1,59 @@
+// Page tests of the rounds that show both twins.
+import test_tabs { BrowserTab, css }
+import ./pictures/reading { dots_of, passes_drawn }
+import ./playing { bridges_of, go_on, points_of, shows_knot, start_game, text_of }
+import ./shapes/crossings { silhouette }
+import ./shapes/curve { place }
+import ./shapes/point { point }
+
+with test_tabs
+
+fn first_pair(number: Int) -> BrowserTab {
+  tab = start_game(number)
+  for _ in 1..=5 {
+    tab.click("Knot")
+    go_on(tab)
+  }
+
+  tab
+}
+
+fn number_in(tab: BrowserTab, selector: Str, name: Str) -> F64 {
+  tab.attribute(css(selector), name)?.to_float() else panic("{selector} has no {name}")
+}
+
+test "a pair has one shape and one knot, and the keys A and B pick a cord" {
+  tab = first_pair(3)
+  expect text_of(tab, "h2") == "Near twins. Which is the knot?"
+  expect points_of(tab, ".place:first-child .whole") == points_of(tab, ".place:last-child .whole")
+  expect not shows_knot(tab, place: 1) and shows_knot(tab, place: 2)
+  (key, verdict) = each(("a", "Wrong. B is the knot."), ("b", "Right! B is the knot."))
+  tab.press("k")
+  tab.press(key)
+  tab.click("Skip")
+  expect text_of(tab, "h2") == verdict
+}
+
+test "once a pair is answered, the one crossing that differs is ringed" {
+  tab = first_pair(4)
+  expect tab.count(css(".ring")) == 0
+  whole = points_of(tab, ".place:first-child .whole")
+  (one, other) = (passes_drawn(whole, bridges_of(tab, 1)), passes_drawn(whole, bridges_of(tab, 2)))
+  [at, _] = List.filled_by(one.size, n => n).filter(n => one[n] != other[n]) else {
+    panic("they should differ at the two passes of one crossing")
+  }
+
+  tab.click("Cord A")
+  ring = ".place:first-child .ring"
+  middle = point(number_in(tab, ring, "cx"), number_in(tab, ring, "cy"))
+  dots = dots_of(whole)
+  expect middle.distance(place(dots, silhouette(dots).places[at])) < 5.0
+}
+
+test "a pair is shown in close-up on a phone" {
+  tab = first_pair(3)
+  picture = css(".place:first-child svg")
+  expect tab.attribute(picture, "viewBox") == "0 0 1000 640"
+  tab.resize(390, 800)
+  expect tab.attribute(picture, "viewBox") != "0 0 1000 640"
+}
