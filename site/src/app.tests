@@ -13,7 +13,7 @@ test "the clock counts down, and a right answer scores what's left on it" {
     panic("the clock's bar has no width")
   }
 
-  expect width.trim().starts_with("6")  // There's between 60% and 70% left.
+  expect width.cut('%').0.trim().to_float() is some(percent) and 60.0 < percent < 70.0
   say(tab, shows_knot(tab))
   go_on(tab)
   expect text_of(tab, ".score") == "160 points"
