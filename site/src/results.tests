@@ -1,5 +1,5 @@
 // Page tests of whole games, and of what's remembered from them.
-import test_tabs { css, open_tab, wait }
+import test_tabs { css, open_blank_tab, open_tab, wait }
 import ./playing { go_on, play_through, points_of, say, shows_knot, start_game, text_of }
 
 with test_tabs
@@ -80,15 +80,37 @@ test "two tabs add to the same record" {
     and saved.contains(`"seen":2,"mistaken":1`)
 }
 
-test "a saved record that can't be true is set aside" {
-  tab = open_tab("/?game=3")
-  tab.store(:local, "knot-or-no-knot", `{"tallies":{"curl":{"seen":1,"mistaken":5}}}`)
+// The text that the page saves for a best score of 300 and these counts for curls.
+fn saved_record(seen: Int, mistaken: Int) -> Text {
+  form = `{"best_score":300,"tallies":[["curl",{"seen":SEEN,"mistaken":MISTAKEN}]]}`
+  form.replace("SEEN", "{seen}").replace("MISTAKEN", "{mistaken}")
+}
+
+// Opens the page with this already saved, and takes game 3's first cord, a free curl, for a knot.
+fn saved_after_a_miss(before: Str) -> Text? {
+  tab = open_blank_tab()
+  tab.store(:local, "knot-or-no-knot", before)
+  tab.visit("/?game=3")
   tab.click("Play")
   wait(400ms)
   say(tab, true)
-  go_on(tab)
-  expect tab.stored(:local, "knot-or-no-knot") is some(saved)
-    and saved.contains(`"seen":1,"mistaken":1`)
+  tab.stored(:local, "knot-or-no-knot")
+}
+
+test "a saved record that can be true is added to" {
+  (seen, mistaken) = each((5, 1), (5, 5), (0, 0))
+  expect saved_after_a_miss(saved_record(seen, mistaken)) == saved_record(seen + 1, mistaken + 1)
+}
+
+test "a saved record whose counts can't be true is set aside" {
+  before = each(
+    saved_record(1, 5),
+    saved_record(5, -1),
+    saved_record(Int.max_value(), 0),
+    `{"tallies":{"curl":{"seen":1,"mistaken":5}}}`,
+  )
+  afresh = `{"best_score":0,"tallies":[["curl",{"seen":1,"mistaken":1}]]}`
+  expect saved_after_a_miss(before) == afresh
 }
 
 test "a challenge link deals a friend the same cords, and is left behind afterward" {
