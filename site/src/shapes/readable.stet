@@ -24,7 +24,44 @@ const table_margin = 14.0
 // Two strands can't help being close for this many beads each side of their crossing.
 const crossing_reach = 3.0
 
+// What README.md promises of a shape. It has its own numbers, so that the check below can't be
+// loosened without breaking the promise.
+pub spec fn is_as_promised(beads: [Point]) -> Bool {
+  found = crossings(beads)
+  are_steep_and_apart(found) and strands_keep_clear(beads, found) and stays_between_its_ends(beads)
+}
+
+// No crossing is shallower than 40 degrees, or within four cord widths of another.
+spec fn are_steep_and_apart(found: [Crossing]) -> Bool {
+  sine_of_40_degrees = 0.6428
+  every n, one in found {
+    one.sine >= sine_of_40_degrees
+      and every other in found[..n] { one.spot.distance(other.spot) >= 4.0 * cord_width }
+  }
+}
+
+// Beads of two strands are two and a half cord widths apart, unless they're at a crossing.
+spec fn strands_keep_clear(beads: [Point], found: [Crossing]) -> Bool {
+  every second in 0..beads.size {
+    every first in 0..second - 2 {
+      beads[first].distance(beads[second]) >= 2.5 * cord_width or any met in found {
+        max((met.first - F64(first)).abs(), (met.second - F64(second)).abs()) <= 3.0
+      }
+    }
+  }
+}
+
+// No loop hangs off the table, or lies round an end.
+spec fn stays_between_its_ends(beads: [Point]) -> Bool {
+  beads.size >= 2 and every bead in beads[1..beads.size - 1] {
+    beads[0].x < bead.x < beads[beads.size - 1].x
+      and cord_width <= bead.y <= table_height - cord_width
+  }
+}
+
 pub fn is_readable(beads: [Point]) -> Bool {
+  claim if result { is_as_promised(beads) }
+
   found = crossings(beads)
   is_on_table(beads) and is_smooth(beads) and are_distinct(found) and keeps_clear(beads, found)
 }
@@ -50,9 +87,11 @@ pub fn is_smooth(beads: [Point]) -> Bool {
 
 // Three strands through one spot would be three crossings at no distance from each other.
 fn are_distinct(found: [Crossing]) -> Bool {
+  claim if result { are_steep_and_apart(found) }
+
   for n, one in found {
-    if one.sine < least_crossing_sine { return false }
-    if found[..n].any(other => one.spot.distance(other.spot) < least_crossing_distance) {
+    if not (one.sine >= least_crossing_sine) { return false }
+    if not found[..n].all(other => one.spot.distance(other.spot) >= least_crossing_distance) {
       return false
     }
   }
@@ -62,6 +101,8 @@ fn are_distinct(found: [Crossing]) -> Bool {
 
 // Strands that come close without crossing would look as if they might.
 fn keeps_clear(beads: [Point], found: [Crossing]) -> Bool {
+  claim if result { strands_keep_clear(beads, found) }
+
   for second in 0..beads.size {
     for first in 0..second - 2 {
       if beads[first].distance(beads[second]) >= least_strand_distance { continue }
