@@ -1,4 +1,5 @@
 import ../knots/determinant { determinant }
+import ../shapes/crossings { silhouette }
 
 test "every round can be dealt, with the answer that its determinant gives" {
   round = each(0..round_count)
@@ -6,6 +7,17 @@ test "every round can be dealt, with the answer that its determinant gives" {
   expect (determinant(puzzle.cord().diagram().passes) != 1) == puzzle.is_knotted
   expect (determinant(puzzle.twin().diagram().passes) == 1) == puzzle.is_knotted
   expect puzzle.twin().diagram().crossing_count() == plans[round].crossing_count
+}
+
+test "in any game, each frame is a picture of the record" (number: GameNumber, round: Round) {
+  set_time_limit(120s)
+  puzzle = deal(number, round)
+  for cord in [puzzle.cord(), puzzle.twin()] {
+    for frame in 0..=cord.last_frame() {
+      still = cord.still(frame)
+      expect silhouette(still.beads).outline == still.diagram.outline()
+    }
+  }
 }
 
 test "about half of the cords are knots" {

@@ -24,9 +24,18 @@ pub type Motion {
   pub readonly grip: Grip,
   pub readonly moves: List<TimedMove>,
 }
+  // No move has been made in frame 0, and by the last frame they all have, in the order listed.
+  claim every timed in @moves { 1 <= timed.frame <= frames_per_motion }
+  claim every n, timed in @moves {
+    every earlier in @moves[..n] { earlier.frame <= timed.frame }
+  }
 
 // A motion starts and stops gently.
 pub fn Motion.shape_at(self, frame: F64) -> List<Point> {
+  claim if frame == F64(frames_per_motion) { identical(result, @to) }
+
+  // Rounding would leave the beads a hair from `to`, which is the shape that gets checked.
+  if frame == F64(frames_per_motion) { return @to }
   time = frame / F64(frames_per_motion)
   between(@from, @to, time * time * (3.0 - 2.0 * time))
 }
@@ -65,6 +74,10 @@ fn Watcher.look(self, time: F64) -> Look { Look { time, seen: silhouette(@motion
 
 // Records the moves between two looks, and returns false if no legal moves account for the change.
 fn Watcher.explain(edit self, before: Look, after: Look, frame: Int, halvings: Int) -> Bool {
+  proved require 1 <= frame <= frames_per_motion
+  proved require every timed in @motion.moves { timed.frame <= frame }
+  claim every timed in @motion.moves { timed.frame <= frame }
+
   if before.seen.outline == after.seen.outline { return true }
   if halvings > 0 {
     middle = @look((before.time + after.time) / 2.0)

@@ -27,6 +27,14 @@ test "every frame is a picture of the recorded moves, with no loop round an end"
   }
 }
 
+test "the last frame is exactly the tangle that was checked" {
+  twins = sample(each(0..3))
+  for cord in [twins.knotted, twins.free] {
+    still = cord.still(cord.last_frame())
+    expect still.beads == cord.shape() and still.diagram == cord.diagram()
+  }
+}
+
 test "each motion starts where the last one ended" {
   twins = sample(each(0..3))
   for motions in [twins.knotted.motions, twins.free.motions] {
