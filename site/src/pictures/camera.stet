@@ -7,6 +7,8 @@ pub data View { corner: Point, size: Point }
 
 const close_up_margin = 22.0
 
+pub const whole_table = wide_view(0.0)
+
 // The whole table, and this much more at each end.
 pub fn wide_view(reach: F64) -> View {
   View { corner: point(-reach, 0.0), size: point(table_width + 2.0 * reach, table_height) }
@@ -15,7 +17,7 @@ pub fn wide_view(reach: F64) -> View {
 // All of the cord from its first crossing to its last. The rest can't change the answer.
 pub fn close_up(beads: [Point]) -> View {
   places = silhouette(beads).places
-  (some(first), some(last)) = (places.first(), places.last()) else return wide_view(0.0)
+  (some(first), some(last)) = (places.first(), places.last()) else return whole_table
   tangled = beads[first.floor().to_int_clamped()..=last.ceil().to_int_clamped()]
   var low = tangled[0], high = tangled[0]
   for bead in tangled {

@@ -1,7 +1,7 @@
-// Turns one still of a cord into the lines that are drawn.
+// Turns one scene of a cord into the lines that are drawn.
 import ../shapes/crossings { silhouette }
 import ../shapes/point { Point }
-import ../tangles/cord { Still }
+import ./scene { Scene }
 
 const dots_per_bead = 3
 
@@ -10,20 +10,20 @@ const longest_reach = 5.0
 
 // Each Text is the `points` of a polyline. The whole cord is drawn first. Then the strand that's on
 // top at each crossing is drawn again as a bridge, whose dark edges cut a gap in the one below.
-pub data Drawing { whole: Text, bridges: List<Text>, held: Text }
+pub data Drawing { whole: Text, bridges: List<Text>, held: Text? }
 
-pub fn drawing(still: Still) -> Drawing {
-  dots = smoothed(still.beads).map(dot => "{dot.x.to_fixed(1)},{dot.y.to_fixed(1)}")
-  places = silhouette(still.beads).places
+pub fn drawing(scene: Scene) -> Drawing {
+  dots = smoothed(scene.beads).map(dot => "{dot.x.to_fixed(1)},{dot.y.to_fixed(1)}")
+  places = silhouette(scene.beads).places
   var bridges = List<Text>()
-  for at, pass in still.diagram.passes {
+  for at, pass in scene.diagram.passes {
     if not pass.is_over { continue }
     start = halfway(places[at], if at > 0 { places[at - 1] } else { F64.min_value() })
     end = halfway(places[at], places.get(at + 1) else F64.max_value())
     bridges.push(stretch(dots, start, end))
   }
 
-  held = stretch(dots, F64(still.grip.start), F64(still.grip.end))
+  held = scene.held.map(grip => stretch(dots, F64(grip.start), F64(grip.end)))
   Drawing { whole: dots.join(" "), bridges, held }
 }
 

@@ -1,39 +1,18 @@
 // The picture of a pair of earphones, at one moment of being pulled.
 import ../shapes/point { Point }
-import ../shapes/readable { cord_width, gap_width }
-import ../tangles/cord { Cord }
-import ../tangles/motion { frames_per_motion }
-import ./camera { close_up, wide_view }
+import ../shapes/readable { cord_width }
+import ./camera { View, whole_table, wide_view }
 import ./drawing { drawing }
+import ./scene { Scene }
 
 // How far each end has gone by the time that the cord is taut. The view draws back to follow them.
 const pull_distance = 80.0
 
-// `undone` is how many frames of the tangling have been played backward. `ring` marks a spot. A
-// close-up starts on the tangle alone, and draws back as it's pulled.
-pub view Earphones(
-  cord: Cord,
-  label: Str,
-  undone: Int = 0,
-  ring: Point? = none,
-  is_close_up: Bool = false,
-) {
-  live frame = cord.frame_after(undone)
-  live still = cord.still(@frame)
-  live lines = drawing(@still)
-  live progress = 1.0 - F64(@frame) / F64(cord.last_frame())
-  live reach = pull_distance * @progress
-  live first_shot = if is_close_up { close_up(cord.shape()) } else { wide_view(0.0) }
-  live shot = @first_shot.toward(wide_view(pull_distance), @progress)
-
-  // The gaps close up a little as a knot bites.
-  live slack = if cord.history.is_knotted() {
-    min(F64(@frame) / F64(frames_per_motion), 1.0)
-  } else {
-    1.0
-  }
-
-  live edge_width = cord_width + gap_width * (1.0 + @slack)
+// `ring` marks a spot. The picture starts on `first_shot`, and draws back as the cord is pulled.
+pub view Earphones(scene: Scene, label: Str, ring: Point? = none, first_shot: View = whole_table) {
+  live lines = drawing(scene)
+  live reach = pull_distance * scene.progress
+  live shot = first_shot.toward(wide_view(pull_distance), scene.progress)
 
   <svg
     class="earphones"
@@ -41,20 +20,18 @@ pub view Earphones(
     role="img"
     aria-label={label}
   >
-    plug = @still.beads[0]
-    fork = @still.beads[@still.beads.size - 1]
+    plug = scene.beads[0]
+    fork = scene.beads[scene.beads.size - 1]
     leads = "M{plug.x - @reach},{plug.y}h{@reach}M{fork.x},{fork.y}h{@reach}"
-    if undone > 0 and @frame > 0 and @still.grip.end > 0 {
-      <polyline class="held" points={@lines.held}/>
-    }
-    <path class="edge" stroke-width={@edge_width} d={leads}/>
-    <polyline class="edge" stroke-width={@edge_width} points={@lines.whole}/>
+    if @lines.held is some(held) { <polyline class="held" points={held}/> }
+    <path class="edge" stroke-width={scene.edge_width} d={leads}/>
+    <polyline class="edge" stroke-width={scene.edge_width} points={@lines.whole}/>
     <path class="wire" stroke-width={cord_width} d={leads}/>
     <polyline class="wire whole" stroke-width={cord_width} points={@lines.whole}/>
     <g>
       for n, bridge in @lines.bridges key n {
         <g class="crossing">
-          <polyline class="edge" stroke-width={@edge_width} points={bridge}/>
+          <polyline class="edge" stroke-width={scene.edge_width} points={bridge}/>
           <polyline class="wire bridge" stroke-width={cord_width} points={bridge}/>
         </g>
       }

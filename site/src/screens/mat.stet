@@ -1,7 +1,9 @@
 // The mat, with one cord on it or a pair.
 import ../game/rounds { Puzzle }
 import ../game/words { caption }
+import ../pictures/camera { close_up, whole_table }
 import ../pictures/earphones { Earphones }
+import ../pictures/scene { scene }
 import ../shapes/point { Point }
 import ../tangles/cord { Cord }
 
@@ -50,17 +52,21 @@ pub fn frames_to_pull(puzzle: Puzzle, shows_twin: Bool = false) -> Int {
 }
 
 view Place(cord: Cord, name: Str, undone: Int?, ring: Point?, is_close_up: Bool) {
-  live is_taut = cord.frame_after(undone else 0) == 0
+  live shown = scene(cord, undone else 0)
+  live first_shot = if is_close_up { close_up(cord.shape()) } else { whole_table }
 
-  <div class="place" class.taut={@is_taut} class.knotted={@is_taut and cord.history.is_knotted()}>
+  <div
+    class="place"
+    class.taut={@shown.ending is not none}
+    class.knotted={@shown.ending is some(:knot)}
+  >
     if name != "" { <b class="name">{name}</b> }
     <div class="picture">
       <Earphones
-        cord={cord}
+        scene={@shown}
         label={if name == "" { "An earphone cord" } else { "Earphones: {name}" }}
-        undone={undone else 0}
         ring={ring}
-        is_close_up={is_close_up}
+        first_shot={@first_shot}
       />
     </div>
     if undone is some(frames) { <p class="caption">{caption(cord, frames)}</p> }

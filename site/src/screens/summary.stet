@@ -6,6 +6,7 @@ import ../game/rounds { Puzzle, round_count }
 import ../links
 import ../memory
 import ../pictures/earphones { Earphones }
+import ../pictures/scene { scene }
 import ../session
 import ./report { Report }
 import ./reveal { Reveal }
@@ -85,7 +86,7 @@ view Tile(round: Int, puzzle: Puzzle, answer: Answer, on.pick) {
     aria-label="Round {round + 1}: {@truth}, {if @is_right { "right" } else { "missed" }}"
     on.click={on.pick()}
   >
-    <Earphones cord={puzzle.cord()} label="Cord {round + 1}"/>
+    <Earphones scene={scene(puzzle.cord(), 0)} label="Cord {round + 1}"/>
     <span>
       <Icon name={if @is_right { icons.check } else { icons.x }}/>{@truth}
     </span>

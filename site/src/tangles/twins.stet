@@ -20,7 +20,7 @@ pub type Twins {
   claim differ_only_at(@knotted.diagram(), @free.diagram(), @switched)
   claim silhouette(@free.shape()).outline == @free.diagram().outline()
 
-spec fn differ_only_at(one: Diagram, other: Diagram, switched: Int) -> Bool {
+pub spec fn differ_only_at(one: Diagram, other: Diagram, switched: Int) -> Bool {
   0 <= switched < one.passes.size
     and one.passes.size == other.passes.size
     and every at, pass in one.passes {

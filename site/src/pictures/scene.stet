@@ -1,0 +1,73 @@
+// All that a picture may know of a cord. The views draw from this, and not from the cord itself,
+// so that the claims here are about what's shown.
+import ../knots/diagram { Diagram }
+import ../shapes/point { Point }
+import ../shapes/readable { cord_width, gap_width, is_as_promised }
+import ../tangles/cord { Cord, Still }
+import ../tangles/motion { Grip, frames_per_motion }
+import ../tangles/twins { Twins, differ_only_at }
+
+pub type Ending = straight | knot
+
+// `progress` goes from 0 to 1 as the cord is pulled, and `ending` is none until it's taut. The dark
+// edge is drawn under the cord, so what shows of it on each side is the gap.
+pub data Scene {
+  beads: List<Point>,
+  diagram: Diagram,
+  held: Grip?,
+  progress: F64,
+  edge_width: F64,
+  ending: Ending?,
+}
+
+// `undone` is how many frames of the tangling have been played backward.
+pub fn scene(cord: Cord, undone: Int) -> Scene {
+  // Before it's pulled, a cord shows the tangle that was checked, and nothing of how it was made.
+  claim if undone == 0 {
+    identical(result.beads, cord.shape())
+      and result.diagram == cord.diagram()
+      and result.held is none
+      and result.progress == 0.0
+      and result.ending is none
+  }
+
+  // The gap is half a cord wide to begin with, and is never less than half of that.
+  claim if undone == 0 { result.edge_width == 2.0 * cord_width }
+  claim result.edge_width >= 1.5 * cord_width
+
+  // Once it's taut, it's the cord that it began as, and is stamped as that.
+  claim (result.ending is not none) == (undone >= cord.last_frame())
+  claim if result.ending is some(ending) {
+    result.diagram == cord.history.origin.diagram()
+      and (ending == :straight) == result.diagram.passes.is_empty()
+  }
+
+  frame = cord.frame_after(undone)
+  Still { beads, diagram, grip, .. } = take cord.still(frame)
+  is_knotted = cord.history.is_knotted()
+
+  // The gaps close up a little as a knot bites.
+  is_biting = is_knotted and frame < frames_per_motion
+  slack = if is_biting { F64(frame) / F64(frames_per_motion) } else { 1.0 }
+  Scene {
+    beads,
+    diagram,
+    held: if undone > 0 and frame > 0 and grip.end > 0 { grip } else { none },
+    progress: F64(cord.last_frame() - frame) / F64(cord.last_frame()),
+    edge_width: cord_width + gap_width * (1.0 + slack),
+    ending: if frame > 0 { none } else if is_knotted { Ending.knot } else { Ending.straight },
+  }
+}
+
+// Whichever twin is asked about, its scene can be read, and is the same but for one crossing. That
+// covers any field that's added to a scene later.
+pub proof fn a_question_gives_nothing_away(twins: Twins) {
+  claim if scene(twins.knotted, 0) returns knotted {
+    if scene(twins.free, 0) returns free {
+      Scene { ..knotted, diagram: free.diagram } == free
+        and differ_only_at(knotted.diagram, free.diagram, twins.switched)
+    }
+  }
+
+  claim if scene(twins.free, 0) returns free { is_as_promised(free.beads) }
+}
