@@ -1,7 +1,7 @@
 // Page tests of the rounds that show both twins.
 import test_tabs { BrowserTab, css }
 import ./pictures/reading { dots_of, passes_drawn }
-import ./playing { bridges_of, go_on, points_of, shows_knot, start_game, text_of }
+import ./playing { bridges_of, go_on, number_in, points_of, shows_knot, start_game, text_of }
 import ./shapes/crossings { silhouette }
 import ./shapes/curve { place }
 import ./shapes/point { point }
@@ -16,10 +16,6 @@ fn first_pair(number: Int) -> BrowserTab {
   }
 
   tab
-}
-
-fn number_in(tab: BrowserTab, selector: Str, name: Str) -> F64 {
-  tab.attribute(css(selector), name)?.to_float() else panic("{selector} has no {name}")
 }
 
 test "a pair has one shape and one knot, and the keys A and B pick a cord" {

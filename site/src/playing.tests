@@ -31,6 +31,10 @@ pub fn points_of(tab: BrowserTab, selector: Str) -> Text {
   tab.attribute(css(selector), "points") else panic("{selector} has no points")
 }
 
+pub fn number_in(tab: BrowserTab, selector: Str, name: Str) -> F64 {
+  tab.attribute(css(selector), name)?.to_float() else panic("{selector} has no {name}")
+}
+
 pub fn say(tab: BrowserTab, is_knot: Bool) {
   labels = if tab.is_visible("Cord A") { ["Cord A", "Cord B"] } else { ["Knot", "No knot"] }
   tab.click(labels[if is_knot { 0 } else { 1 }])

@@ -2,8 +2,9 @@
 import test_tabs { BrowserTab, css }
 import ./game/rounds { deal, round_count }
 import ./pictures/drawing { drawing }
+import ./pictures/reading { cord_width, least_gap }
 import ./pictures/scene { scene }
-import ./playing { bridges_of, go_on, points_of, say, shows_knot, start_game }
+import ./playing { bridges_of, go_on, number_in, points_of, say, shows_knot, start_game }
 
 with test_tabs
 
@@ -72,5 +73,20 @@ test "each round draws just the cords that were dealt for it" {
     }
 
     say(tab, true)
+  }
+}
+
+test "each bridge lies on a wider edge, which cuts a gap in the strand below" {
+  tab = start_game(each(900_007, 900_339))
+  expect number_in(tab, ".whole", "stroke-width") == cord_width
+
+  // What comes later in an SVG is painted on top.
+  expect tab.count(css(".whole ~ g > .crossing")) == 4
+  for n in 1..=4 {
+    edge = ".crossing:nth-child({n}) > .edge:first-child"
+    bridge = ".crossing:nth-child({n}) > .edge + .wire.bridge:last-child"
+    expect points_of(tab, edge) == points_of(tab, bridge)
+    expect number_in(tab, bridge, "stroke-width") == cord_width
+    expect number_in(tab, edge, "stroke-width") >= cord_width + 2.0 * least_gap
   }
 }

@@ -1,6 +1,8 @@
+import ../game/rounds { GameNumber, Round, deal }
+import ../shapes/crossings { crossings }
 import ../tangles/loops { Loop }
 import ../tangles/tangler { tangle }
-import ./reading { looks_knotted, passes_drawn }
+import ./reading { cord_width, dots_of, least_gap, looks_knotted, passes_drawn }
 import ./scene { scene }
 
 test "a tangle is drawn with the right strand on top at every crossing" {
@@ -11,5 +13,25 @@ test "a tangle is drawn with the right strand on top at every crossing" {
     drawn = drawing(scene(cord, 0))
     expect passes_drawn(drawn.whole, drawn.bridges) == cord.diagram().passes
     expect looks_knotted(drawn.whole, drawn.bridges) == is_knotted
+  }
+}
+
+// The check on every deal is of the beads, and this is of the smoother line that's drawn.
+test "in any game, the lines that are drawn can be read" (number: GameNumber, round: Round) {
+  set_time_limit(120s)
+  puzzle = deal(number, round)
+  drawn = drawing(scene(puzzle.cord(), 0))
+  expect looks_knotted(drawn.whole, drawn.bridges) == puzzle.is_knotted
+
+  // Away from a crossing, no strand's edge cuts into another's.
+  dots = dots_of(drawn.whole)
+  found = crossings(dots)
+  for second in 0..dots.size {
+    for first in 0..second - 6 {
+      if dots[first].distance(dots[second]) >= cord_width + 2.0 * least_gap { continue }
+      expect found.any(
+        met => met.first.is_near(F64(first), 7.0) and met.second.is_near(F64(second), 7.0)
+      )
+    }
   }
 }

@@ -4,7 +4,11 @@ import ../knots/diagram { Pass }
 import ../shapes/crossings { crossings, silhouette }
 import ../shapes/curve { place }
 import ../shapes/point { Point, point }
-import ../shapes/readable { cord_width, gap_width }
+
+// These are the tests' own, so that they don't shrink if the drawing's do.
+pub const cord_width = 12.0
+pub const least_gap = 6.0
+const sine_of_40_degrees = 0.6428
 
 pub fn dots_of(points: Str) -> List<Point> {
   points.words().list().map(word => {
@@ -30,7 +34,7 @@ pub fn passes_drawn(whole: Str, bridges: [Text]) -> List<Pass> {
 }
 
 fn clears(span: [Point], spot: Point) -> Bool {
-  min(span[0].distance(spot), span[span.size - 1].distance(spot)) >= cord_width / 2.0 + gap_width
+  min(span[0].distance(spot), span[span.size - 1].distance(spot)) >= cord_width / 2.0 + least_gap
 }
 
 // Also expects each crossing to have just one strand on top, and room for its gap.
@@ -39,8 +43,8 @@ pub fn looks_knotted(whole: Str, bridges: [Text]) -> Bool {
   expect passes.all(pass => pass.is_over != passes[pass.partner].is_over)
   found = crossings(dots_of(whole))
   for n, one in found {
-    expect one.sine > 0.5
-    expect found[..n].all(other => one.spot.distance(other.spot) > 3.0 * cord_width)
+    expect one.sine >= sine_of_40_degrees
+    expect found[..n].all(other => one.spot.distance(other.spot) >= 4.0 * cord_width)
   }
 
   determinant(passes) != 1
