@@ -17,8 +17,7 @@ test "a tangle is drawn with the right strand on top at every crossing" {
 }
 
 // The check on every deal is of the beads, and this is of the smoother line that's drawn.
-test "in any game, the lines that are drawn can be read" (number: GameNumber, round: Round) {
-  set_time_limit(120s)
+fn expect_readable_lines(number: GameNumber, round: Round) {
   puzzle = deal(number, round)
   drawn = drawing(scene(puzzle.cord(), 0))
   expect looks_knotted(drawn.whole, drawn.bridges) == puzzle.is_knotted
@@ -34,4 +33,14 @@ test "in any game, the lines that are drawn can be read" (number: GameNumber, ro
       )
     }
   }
+}
+
+test "in any game, the lines that are drawn can be read" (number: GameNumber, round: Round) {
+  set_time_limit(120s)
+  expect_readable_lines(number, round)
+}
+
+test "smoothing doesn't bring two crossings within four cord widths" {
+  // With no margin in the check, this deal had two that were drawn 47.5 apart.
+  expect_readable_lines(539_623, 7)
 }

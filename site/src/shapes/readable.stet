@@ -15,8 +15,11 @@ pub const cord_width = 12.0
 // A strand that goes under is hidden for this far on each side of the one on top.
 pub const gap_width = 6.0
 
-const least_crossing_distance = 48.0
-const least_crossing_sine = 0.65  // About 40 degrees.
+// The line that's drawn is smoother than the beads, which shifts a crossing a little. So these two
+// ask for more than is promised below.
+const least_crossing_distance = 51.0
+const least_crossing_sine = 0.68  // About 43 degrees.
+
 const least_strand_distance = 31.0
 const least_bend_cosine = 0.7  // About 45 degrees at one bead.
 const table_margin = 14.0

@@ -19,7 +19,7 @@ test "a cord has to stay on the table, and between its ends" {
 }
 
 test "crossings can't be crowded or shallow" {
-  expect are_distinct([crossing_at(0.0), crossing_at(48.0)])
+  expect are_distinct([crossing_at(0.0), crossing_at(51.0)])
   expect not are_distinct([crossing_at(0.0), crossing_at(200.0), crossing_at(47.0)])
   expect not are_distinct([crossing_at(0.0, sine: 0.5)])
 }
@@ -47,8 +47,8 @@ fn crossing_at_angle(degrees: F64) -> List<Point> {
   cord_through(places.map(((x, y)) => (480.0 + x, 320.0 + y)))
 }
 
-test "a cord can be read if it crosses itself at 42 degrees, and not at 39.9" {
-  (degrees, can_be_read) = each((42.0, true), (39.9, false))
+test "a cord can be read if it crosses itself at 44 degrees, and not at 39.9" {
+  (degrees, can_be_read) = each((44.0, true), (39.9, false))
   beads = crossing_at_angle(degrees)
   expect crossings(beads) is [met] and met.sine.asin().to_degrees().is_near(degrees, 0.05)
   expect passes_the_other_checks(beads) and is_readable(beads) == can_be_read
@@ -64,8 +64,8 @@ fn fold_of_width(width: F64) -> List<Point> {
   cord_through(across.list() + up.list() + [(480.0, 90.0)] + down.list() + away.list())
 }
 
-test "a cord can be read if its crossings are just over four cord widths apart, and not under" {
-  (widths, can_be_read) = each((4.05, true), (3.95, false))
+test "a cord can be read if its crossings are 4.3 cord widths apart, and not under 4" {
+  (widths, can_be_read) = each((4.3, true), (3.95, false))
   beads = fold_of_width(widths * cord_width)
   expect crossings(beads) is [one, other]
     and one.spot.distance(other.spot).is_near(widths * cord_width, 0.1)
