@@ -1,4 +1,5 @@
-// A page test can't see colors, so this reads them from the style sheets. It's only a quick check.
+// A page test can't see colors, so this reads them from the style sheets. It's the quick check, and
+// test/gaps.mjs looks at the real pixels.
 const page_styles: [u8] = embed "../../style.css"
 const picture_styles: [u8] = embed "earphones.css"
 

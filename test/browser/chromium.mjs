@@ -1,0 +1,109 @@
+// Serves the built site on the loopback address, and drives one Chromium tab that shows it.
+import { spawn } from "node:child_process";
+import { once } from "node:events";
+import { mkdtemp, readFile, rm } from "node:fs/promises";
+import { createServer } from "node:http";
+import { tmpdir } from "node:os";
+import { extname, join } from "node:path";
+
+const contentTypes = {
+  ".html": "text/html",
+  ".css": "text/css",
+  ".js": "text/javascript",
+  ".mjs": "text/javascript",
+  ".svg": "image/svg+xml",
+  ".wasm": "application/wasm",
+};
+
+async function serve(site) {
+  const server = createServer(async (request, response) => {
+    const { pathname } = new URL(request.url, "http://127.0.0.1");
+    const file = join(site, pathname === "/" ? "index.html" : pathname);
+    const body = await readFile(file).catch(() => null);
+    const type = contentTypes[extname(file)] ?? "application/octet-stream";
+    response.writeHead(body ? 200 : 404, { "content-type": type }).end(body);
+  });
+
+  await once(server.listen(0, "127.0.0.1"), "listening");
+  return server;
+}
+
+// Returns a function that sends a DevTools command, and gives its result.
+function connect(chromium) {
+  const waiting = new Map();
+  let lastId = 0;
+  let unread = "";
+  chromium.stdio[4].setEncoding("utf8").on("data", (text) => {
+    const messages = (unread + text).split("\0");
+    unread = messages.pop();
+    for (const reply of messages.map((message) => JSON.parse(message))) {
+      waiting.get(reply.id)?.(reply);
+      waiting.delete(reply.id);
+    }
+  });
+
+  chromium.on("exit", () => waiting.forEach((resolve) => resolve({ error: "Chromium stopped" })));
+  return async (method, params = {}, sessionId = undefined) => {
+    const id = ++lastId;
+    chromium.stdio[3].write(JSON.stringify({ id, method, params, sessionId }) + "\0");
+    const { result, error } = await new Promise((resolve) => waiting.set(id, resolve));
+    if (error) throw new Error(`${method}: ${JSON.stringify(error)}`);
+    return result;
+  };
+}
+
+function tabOn(send, origin) {
+  // Calls a function in the page. It's sent as text, so it can use nothing but its arguments.
+  async function run(work, ...values) {
+    const { result, exceptionDetails } = await send("Runtime.evaluate", {
+      expression: `(${work})(...${JSON.stringify(values)})`,
+      awaitPromise: true,
+      returnByValue: true,
+    });
+
+    if (exceptionDetails) throw new Error(exceptionDetails.exception.description);
+    return result.value;
+  }
+
+  async function waitFor(selector) {
+    const deadline = Date.now() + 60_000;
+    while (!(await run((wanted) => document.querySelector(wanted) !== null, selector))) {
+      if (Date.now() > deadline) throw new Error(`${selector} never appeared`);
+      await new Promise((resolve) => setTimeout(resolve, 30));
+    }
+  }
+
+  async function click(selector) {
+    await waitFor(selector);
+    await run((wanted) => document.querySelector(wanted).click(), selector);
+  }
+
+  const visit = (path) => send("Page.navigate", { url: origin + path });
+  return { send, run, waitFor, click, visit };
+}
+
+export async function withTab(site, work) {
+  const server = await serve(site);
+  const profile = await mkdtemp(join(tmpdir(), "knots-"));
+  const flags = ["--headless", "--remote-debugging-pipe", `--user-data-dir=${profile}`];
+
+  // Chromium won't start as root with its sandbox on.
+  if (process.getuid() === 0) flags.push("--no-sandbox");
+  const chromium = spawn(process.env.CHROME_PATH ?? "chromium", flags, {
+    stdio: ["ignore", "ignore", "ignore", "pipe", "pipe"],
+  });
+
+  const exited = once(chromium, "exit");
+  try {
+    const send = connect(chromium);
+    const { targetId } = await send("Target.createTarget", { url: "about:blank" });
+    const { sessionId } = await send("Target.attachToTarget", { targetId, flatten: true });
+    const origin = `http://127.0.0.1:${server.address().port}`;
+    await work(tabOn((method, params) => send(method, params, sessionId), origin));
+  } finally {
+    chromium.kill();
+    await exited;
+    server.close();
+    await rm(profile, { recursive: true, force: true, maxRetries: 10 });
+  }
+}
