@@ -4,11 +4,12 @@
 import assert from "node:assert/strict";
 import { withTab } from "./browser/chromium.mjs";
 
-// These two games have opposite answers in every round.
 const sittings = [
+  // These two games have opposite answers in every round.
   { game: 900_007, width: 1280, height: 800, deviceScaleFactor: 1 },
   { game: 900_339, width: 360, height: 640, deviceScaleFactor: 2 },
-  { game: 900_007, width: 800, height: 380, deviceScaleFactor: 2 },
+  // In round 6, a loop reaches the corner where the cord's name is.
+  { game: 66_576, width: 800, height: 380, deviceScaleFactor: 2 },
 ];
 
 // Lengths are in the picture's units, in which the cord is 12 wide and a gap should be 6. Pixels

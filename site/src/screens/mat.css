@@ -29,6 +29,9 @@
 .name { inset: 0.75rem auto auto 0.75rem; padding: 0.35rem 0.85rem; background: var(--table); font-size: 1.1rem }
 .caption { inset: auto auto 0.6rem 0.75rem; padding: 0.15rem 0.7rem; background: var(--cord-edge); color: var(--faint) }
 
+/* While the question is open, a cord that reaches the corner lies over its name. */
+.place:not(:has(.caption)) .name { z-index: auto }
+
 @container (width < 26rem) {
   .name { inset: 0.4rem auto auto 0.4rem; padding: 0.1rem 0.6rem; font-size: 0.95rem }
   .caption { inset: auto auto 0.3rem 0.4rem; font-size: 0.8rem }
