@@ -47,13 +47,31 @@ pub fn deal(number: GameNumber, round: Round) -> Puzzle {
   claim result.cord().diagram().crossing_count() == plans[round].crossing_count
   claim result.twins.disguise == plans[round].disguise and result.is_pair == plans[round].is_pair
 
+  // The coin alone decides the answer, and has no say in the tangle.
+  claim result.is_knotted == coin(number, round)
+  claim identical(result.twins, twins_for(number, round))
+
+  Puzzle {
+    twins: twins_for(number, round),
+    is_knotted: coin(number, round),
+    is_pair: plans[round].is_pair,
+  }
+}
+
+// Whether a round's first cord is the knot. It's quick enough to test for every game that there is.
+fn coin(number: GameNumber, round: Round) -> Bool {
+  var rng = random.stream(number, round)
+  rng.chance(0.5)
+}
+
+fn twins_for(number: GameNumber, round: Round) -> Twins {
   plan = plans[round]
   var rng = random.stream(number, round)
 
-  // The tangler is never told how this fell, so nothing that it does can hint at the answer.
-  is_knotted = rng.chance(0.5)
+  // The first draw is the coin's. The tangler never sees it, so it can't hint at the answer.
+  _ = rng.chance(0.5)
   loop {
-    twins = tangle(plan.crossing_count, plan.disguise, rng.below(1 << 40)) else continue
-    return Puzzle { twins, is_knotted, is_pair: plan.is_pair }
+    seed = rng.below(1 << 40)
+    if tangle(plan.crossing_count, plan.disguise, seed) is some(twins) { return twins }
   }
 }
