@@ -55,6 +55,7 @@ pub fn Game.phase(self) -> Phase {
 pub fn Game.add_puzzle(edit self, take puzzle: Puzzle) {
   require @puzzles.size < round_count
   claim @answers == old @answers and @round == old @round
+  claim identical(@puzzles, old @puzzles + [Frozen.of(old puzzle)])
 
   @puzzles.push(Frozen.of(puzzle))
 }
@@ -68,6 +69,12 @@ pub fn Game.answer(edit self, call: Call, seconds_left: u8) -> Bool {
     identical(self, old self)
   }
 
+  // A right answer scores 100, and 10 for each whole second left if there's a clock.
+  claim identical(@puzzles, old @puzzles) and @is_timed == old @is_timed
+  claim if result and is_right(@puzzles[@round].value, call) {
+    @answers[@round].points == 100 + if @is_timed { 10 * seconds_left } else { 0 }
+  }
+
   if @phase() != :asking { return false }
   bonus = if @is_timed { Int(seconds_left) * points_per_second } else { 0 }
   points = if is_right(@puzzles[@round].value, call) { points_for_right + bonus } else { 0 }
@@ -79,6 +86,7 @@ pub fn Game.answer(edit self, call: Call, seconds_left: u8) -> Bool {
 pub fn Game.advance(edit self) {
   claim @round == old @round + if old @phase() == :revealing { 1 } else { 0 }
   claim @answers == old @answers
+  claim identical(self, Game { ..old self, round: @round })
 
   if @phase() == :revealing { @round += 1 }
 }
@@ -87,5 +95,7 @@ pub fn Game.advance(edit self) {
 pub fn Game.score(self, rounds: Int) -> Int { @answers[..rounds].sum(answer => answer.points) }
 
 pub fn Game.right_count(self, rounds: Int) -> Int {
+  claim result == range_list(0, rounds).count(n => is_right(@puzzles[n].value, @answers[n].call))
+
   @answers[..rounds].count(answer => answer.points > 0)
 }

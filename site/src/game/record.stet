@@ -1,7 +1,7 @@
 // What's remembered from game to game: the best score, and which loops the player takes for knots.
 import json { Json }
 import ../tangles/loops { Loop }
-import ./game { Call, is_fooled }
+import ./game { Call, is_fooled, is_right }
 import ./rounds { Puzzle }
 
 // Of the free cords with one kind of loop that the player has judged, how many were called knots.
@@ -41,20 +41,44 @@ pub fn judgment(puzzle: Puzzle, call: Call) -> Bool? {
       or call == :no_knot and puzzle.is_pair and not puzzle.twin().history.is_knotted()
   }
 
+  // Every free cord that's answered in time is counted, and a wrong answer is counted as wrong.
+  claim (result is not none)
+    == (call != :too_slow and (puzzle.is_pair or not puzzle.cord().history.is_knotted()))
+  claim if result is some(was_fooled) { was_fooled != is_right(puzzle, call) }
+
   has_free_cord = puzzle.is_pair or not puzzle.is_knotted
   if has_free_cord and call != :too_slow { is_fooled(puzzle, call) } else { none }
 }
 
 pub fn Tally.percent(self) -> Int {
+  claim if @seen > 0 {
+    result * @seen <= 100 * @mistaken < (result + 1) * @seen
+  } else {
+    result == 0
+  }
+
   if @seen == 0 { 0 } else { 100 * @mistaken / @seen }
 }
 
 // The loops that fool the player most often come first, and those never seen come last.
 pub fn Record.ranking(self) -> List<Loop> {
+  claim is_permutation(result, Loop.all)
+  claim every n in 1..result.size {
+    @tally(result[n - 1]).percent() >= @tally(result[n]).percent()
+  }
+
   Loop.all.sorted_by(kind => {
     tally = @tally(kind)
     (-tally.percent(), -tally.mistaken, tally.seen == 0)
   })
 }
 
-pub fn Record.weakness(self) -> Loop? { @ranking().first_where(kind => @tally(kind).mistaken > 0) }
+pub fn Record.weakness(self) -> Loop? {
+  claim match result {
+    some(worst) => @tally(worst).mistaken > 0
+      and every kind: Loop { @tally(kind).percent() <= @tally(worst).percent() }
+    none => every kind: Loop { @tally(kind).mistaken == 0 }
+  }
+
+  @ranking().first_where(kind => @tally(kind).mistaken > 0)
+}
