@@ -3,7 +3,7 @@
 import ../knots/diagram { Diagram }
 import ../shapes/point { Point }
 import ../shapes/readable { cord_width, gap_width, is_as_promised }
-import ../tangles/cord { Cord, Still }
+import ../tangles/cord { Cord, Still, moves_due }
 import ../tangles/motion { Grip, frames_per_motion }
 import ../tangles/twins { Twins, differ_only_at }
 
@@ -30,6 +30,9 @@ pub fn scene(cord: Cord, undone: Int) -> Scene {
       and result.progress == 0.0
       and result.ending is none
   }
+
+  // All through the pull, what's on top is what the recorded moves so far have made it.
+  claim result.diagram == cord.history.stages[moves_due(cord.motions, cord.frame_after(undone))]
 
   // The gap is half a cord wide to begin with, and is never less than half of that.
   claim if undone == 0 { result.edge_width == 2.0 * cord_width }

@@ -62,7 +62,7 @@ pub fn Cord.frame_after(self, undone: Int) -> Int {
 }
 
 // How many moves have come by this frame, if the motions are played one after another.
-spec fn moves_due(motions: [Motion], frame: Int) -> Int {
+pub spec fn moves_due(motions: [Motion], frame: Int) -> Int {
   last = motions.last() else return 0
   earlier = motions[..motions.size - 1]
   start = earlier.size * frames_per_motion

@@ -49,25 +49,61 @@ pub fn Motion.reversed(self) -> Motion {
   Motion { from: @to, to: @from, grip: @grip, moves }
 }
 
+// The diagram that these moves lead to, or none if one of them can't be made.
+spec fn replayed(start: Diagram, moves: [TimedMove]) -> Diagram? {
+  last = moves.last() else return start
+  apply(try replayed(start, moves[..moves.size - 1]), last.move)
+}
+
+// Whether a frame's shape crosses itself just as the moves that have come by then say.
+spec fn shows_its_moves(start: Diagram, motion: Motion, frame: Int) -> Bool {
+  replayed(start, motion.moves.filter(timed => timed.frame <= frame)) is some(reached)
+    and reached.outline() == silhouette(motion.shape_at(F64(frame))).outline
+}
+
 pub fn watch(
   diagram: Diagram,
   take from: List<Point>,
   take to: List<Point>,
   grip: Grip,
 ) -> Motion? {
-  var watcher = Watcher { motion: Motion { from, to, grip, moves: [] }, diagram }
+  claim if result is some(motion) {
+    every frame in 0..=frames_per_motion { shows_its_moves(diagram, motion, frame) }
+  }
+
+  var watcher = Watcher {
+    motion: Motion { from, to, grip, moves: [] },
+    start: proof_only(diagram),
+    diagram,
+  }
+
   var before = watcher.look(0.0)
   if before.seen.outline != diagram.outline() { return none }
-  for frame in 1..=frames_per_motion {
+  for frame in 1..frames_per_motion + 1 {
+    invariant watcher.start == diagram and watcher.diagram.outline() == before.seen.outline
+    invariant every timed in watcher.motion.moves { timed.frame < frame }
+    invariant every seen in 0..frame { shows_its_moves(diagram, watcher.motion, seen) }
+
+    spec earlier = watcher.motion
     after = watcher.look(F64(frame))
     if not watcher.explain(before, after, frame, most_halvings) { return none }
+    prove watcher.motion.moves.filter(timed => timed.frame <= frame) == watcher.motion.moves
+    prove shows_its_moves(diagram, watcher.motion, frame)
+    prove every seen in 0..frame { shows_its_moves(diagram, watcher.motion, seen) } by {
+      prove shows_its_moves(diagram, earlier, seen)
+      prove watcher.motion.moves.filter(timed => timed.frame <= seen)
+        == earlier.moves.filter(timed => timed.frame <= seen)
+    }
+
     before = after
   }
 
   take watcher.motion
 }
 
-type Watcher { motion: Motion, diagram: Diagram, strands_met: Int = 0 }
+type Watcher { motion: Motion, start: ProofOnly<Diagram>, diagram: Diagram, strands_met: Int = 0 }
+  claim replayed(@start, @motion.moves) == @diagram
+
 type Look { time: F64, seen: Silhouette }
 
 fn Watcher.look(self, time: F64) -> Look { Look { time, seen: silhouette(@motion.shape_at(time)) } }
@@ -76,7 +112,16 @@ fn Watcher.look(self, time: F64) -> Look { Look { time, seen: silhouette(@motion
 fn Watcher.explain(edit self, before: Look, after: Look, frame: Int, halvings: Int) -> Bool {
   proved require 1 <= frame <= frames_per_motion
   proved require every timed in @motion.moves { timed.frame <= frame }
+  proved require @diagram.outline() == before.seen.outline
+  claim if result { @diagram.outline() == after.seen.outline }
   claim every timed in @motion.moves { timed.frame <= frame }
+  claim @start == old @start
+    and identical(@motion.from, old @motion.from)
+    and identical(@motion.to, old @motion.to)
+  claim every seen in 0..frame {
+    @motion.moves.filter(timed => timed.frame <= seen)
+      == (old @motion.moves).filter(timed => timed.frame <= seen)
+  }
 
   if before.seen.outline == after.seen.outline { return true }
   if halvings > 0 {
