@@ -15,7 +15,9 @@ test "the clock counts down, and a right answer scores what's left on it" {
 
   expect width.cut('%').0.trim().to_float() is some(percent) and 60.0 < percent < 70.0
   say(tab, shows_knot(tab))
-  go_on(tab)
+  tab.click("Skip")
+  expect text_of(tab, ".points") == "+160"
+  tab.click("Next cord")
   expect text_of(tab, ".score") == "160 points"
 }
 
@@ -69,6 +71,7 @@ test "a cord and its twin end up one straight and one knotted, as their stamps s
   wait(8s)
   (knotted, free) = if is_knot { (1, 2) } else { (2, 1) }
   expect text_of(tab, ".caption") == if is_knot { "Knot | No knot" } else { "No knot | Knot" }
+  expect text_of(tab, ".knotted .caption") == "Knot"
   expect tab.count(css(".place:nth-child({knotted}) .bridge")) == 3
   expect tab.count(css(".place:nth-child({free}) .bridge")) == 0
   expect dots_of(points_of(tab, ".place:nth-child({free}) .whole")).all(dot => dot.y == 320.0)

@@ -17,11 +17,18 @@ pub fn wait_for_question(tab: BrowserTab) {
 
 // `place` is 1 for the only cord or cord A, and 2 for cord B.
 pub fn shows_knot(tab: BrowserTab, place: Int = 1) -> Bool {
-  looks_knotted(points_of(tab, ".place:nth-child({place}) .whole"), bridges_of(tab, place))
+  has_knot_in(tab, ".place:nth-child({place})")
+}
+
+pub fn has_knot_in(tab: BrowserTab, picture: Str) -> Bool {
+  looks_knotted(points_of(tab, "{picture} .whole"), bridges_in(tab, picture))
 }
 
 pub fn bridges_of(tab: BrowserTab, place: Int) -> List<Text> {
-  picture = ".place:nth-child({place})"
+  bridges_in(tab, ".place:nth-child({place})")
+}
+
+fn bridges_in(tab: BrowserTab, picture: Str) -> List<Text> {
   List.filled_by(tab.count(css("{picture} .bridge")), n => {
     points_of(tab, "{picture} .crossing:nth-child({n + 1}) .bridge")
   })

@@ -1,18 +1,21 @@
 // Page tests of whole games, and of what's remembered from them.
 import test_tabs { css, open_blank_tab, open_tab, wait }
-import ./playing { go_on, play_through, points_of, say, shows_knot, start_game, text_of }
+import ./playing {
+  go_on, has_knot_in, play_through, points_of, say, shows_knot, start_game, text_of,
+}
 
 with test_tabs
 
 test "a player who reads each drawing correctly gets every round right" {
   set_time_limit(120s)
   tab = start_game(each(11, 12), "Play with no clock")
-  _ = play_through(tab, wrong: [])
+  knots = play_through(tab, wrong: [])
   expect text_of(tab, "h2") == "12 of 12 right"
   expect text_of(tab, ".best") == "1,200 points, with no clock."
   expect text_of(tab, ".report h3") == "No loop has fooled you yet"
   crossings = List.filled_by(12, n => tab.count(css(".tile:nth-child({n + 1}) .bridge")))
   expect crossings == [4, 5, 6, 6, 7, 7, 8, 8, 10, 11, 12, 12]
+  expect List.filled_by(12, n => has_knot_in(tab, ".tile:nth-child({n + 1})")) == knots
 
   // A game with no clock doesn't set a best score.
   tab.click("Back to the start")
@@ -57,6 +60,7 @@ test "a cord can be reviewed without changing the record, and the next game star
   first_cord = points_of(tab, ".whole")
   _ = play_through(tab, wrong: [6])
   tallies = text_of(tab, ".tally")
+  expect tallies == "1 of 2 | 0 of 2 | 0 of 2 | 0 of 1 | none judged yet"
   tab.click("Round 6: Twins, missed")
   expect text_of(tab, "dialog h2") == "Wrong. B is the knot."
   expect text_of(tab, "dialog .words p").starts_with("You took curls for a knot.")
@@ -70,6 +74,14 @@ test "a cord can be reviewed without changing the record, and the next game star
   wait(1s)
   expect text_of(tab, ".score") == "0 points" and tab.count(css(".pip.right, [role=timer]")) == 0
   expect points_of(tab, ".whole") != first_cord
+}
+
+test "a game that's left partway sets no best score" {
+  tab = start_game(3)
+  say(tab, shows_knot(tab))
+  go_on(tab)
+  tab.reload()
+  expect tab.is_visible("Play") and tab.count(css(".best")) == 0
 }
 
 test "two tabs add to the same record" {
