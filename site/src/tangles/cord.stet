@@ -90,9 +90,7 @@ pub fn Cord.still(self, frame: Int) -> Still {
   moves_before = @motions[..number].sum(earlier => earlier.moves.size)
   moves_made = moves_before + motion.moves.count(timed => timed.frame <= within)
   proof all_are_due(@motions[..number], frame)
-  proof all_are_due(@motions, frame)
   proof none_are_due_later(@motions, number, frame)
-  prove identical(@motions[..number + 1][..number], @motions[..number])
   Still {
     beads: motion.shape_at(F64(within)),
     diagram: @history.stages[moves_made],
@@ -111,7 +109,6 @@ proof fn all_are_due(motions: [Motion], frame: Int) {
   if motions.size > 0 {
     earlier = motions[..motions.size - 1]
     all_are_due(earlier, frame)
-    prove identical(motions, earlier + [motions[motions.size - 1]])
   }
 }
 

@@ -81,19 +81,12 @@ pub fn watch(
   if before.seen.outline != diagram.outline() { return none }
   for frame in 1..frames_per_motion + 1 {
     invariant watcher.start == diagram and watcher.diagram.outline() == before.seen.outline
-    invariant every timed in watcher.motion.moves { timed.frame < frame }
     invariant every seen in 0..frame { shows_its_moves(diagram, watcher.motion, seen) }
 
-    spec earlier = watcher.motion
     after = watcher.look(F64(frame))
     if not watcher.explain(before, after, frame, most_halvings) { return none }
     prove watcher.motion.moves.filter(timed => timed.frame <= frame) == watcher.motion.moves
     prove shows_its_moves(diagram, watcher.motion, frame)
-    prove every seen in 0..frame { shows_its_moves(diagram, watcher.motion, seen) } by {
-      prove shows_its_moves(diagram, earlier, seen)
-      prove watcher.motion.moves.filter(timed => timed.frame <= seen)
-        == earlier.moves.filter(timed => timed.frame <= seen)
-    }
 
     before = after
   }
