@@ -11,13 +11,21 @@ test "a close-up is narrower than the table, and has room round every crossing" 
   }
 }
 
-test "a close-up has all of the cord from its first crossing to its last" {
-  beads = deal(each(1, 2, 3), each(5, 7, 9, 11)).cord().shape().list()
+fn expect_whole_tangle_in_view(beads: [Point]) {
   near = close_up(beads)
   places = silhouette(beads).places
+  (some(first), some(last)) = (places.first(), places.last()) else return
   for at, bead in beads {
-    if not (places[0] <= F64(at) <= places[places.size - 1]) { continue }
+    if not (first <= F64(at) <= last) { continue }
     inside = bead.minus(near.corner)
     expect 20.0 < inside.x < near.size.x - 20.0 and 20.0 < inside.y < near.size.y - 20.0
   }
+}
+
+test "a close-up has all of the cord from its first crossing to its last" {
+  expect_whole_tangle_in_view(deal(each(1, 2, 3), each(5, 7, 9, 11)).cord().shape())
+}
+
+test "a close-up has all of any scribble's tangle, too" (spots: [(u8, u8); 12]) {
+  expect_whole_tangle_in_view(spots.map(((x, y)) => point(F64(x), F64(y))))
 }
