@@ -12,7 +12,7 @@ A tangled pair of earphones lies on a mat. You have a few seconds to say whether
 It's written in Stet, whose pages are experimental. It has only been tried in Chromium, and it can't be played without seeing the picture.
 
     stet run --watch    # serves it at http://127.0.0.1:8080
-    stet test
+    stet test           # with --scripts, also test/gaps.mjs, which needs node and Chromium
     stet prove
     stet release        # writes the site to site/dist
 
@@ -24,26 +24,36 @@ The code that pulls out loops only proposes motions. Each is watched frame by fr
 
 ## The rules that it keeps
 
+A proof here is about calls that return, and none says what a view draws. The proofs take a shape's crossings from the code that finds them. That code, and its angles and distances, are only tested.
+
 **Every answer is guaranteed by the recorded moves.**
 - Proved: each cord's crossings are what its recorded moves make of a plain cord or a known knot, and "knot" is marked right just when it began as a knot.
 - Proved: each move can be undone by its opposite, so a free cord's moves lead back to a straight one.
-- Proved: no sequence of these moves, however long, can take a known knot to a plain cord. The proof is by Fox colorings. That these moves are all that a real cord can do is Reidemeister's theorem, which is taken on trust.
-- Checked on every deal: the tangle's shape crosses itself where its record says.
-- Only tested: finding a shape's crossings, that each frame of the reveal matches the record, and that the SVG has the right strand on top. The tests read the drawn lines back, work out their knot determinant, and win whole games that way.
+- Proved: no sequence of these moves, however long, can take a known knot to a plain cord. The proof is by Fox colorings. That Reidemeister's moves are all that a real cord can do is his theorem, which is taken on trust. That the code allows every one of them is only tested.
+- Proved: the moves that a cord's motions show are just those in its record, in the same order. The question's scene is exactly the tangle that was checked. At each frame of the reveal, what's on top comes from the moves so far, and it ends at the diagram that the cord began as, with the stamp that fits it.
+- Checked on every deal: the tangle's shape crosses itself where its record says, and so does every frame of a motion as it's watched. It's proved that nothing gets by without those checks.
+- Only tested: that a motion's frames still match the record when it's played backward or on the other twin, that each motion starts where the last one ended, and that the SVG has the right strand on top. The tests read the drawn lines back, work out their knot determinant, and win whole games that way.
 
 **Exactly two strands meet at each crossing, with a readable gap.**
 - Proved: in the record, each crossing has just two strands, one over and one under.
-- Checked on every deal: crossings are at least four cord widths apart and no shallower than 40 degrees, and strands that don't cross keep clear of each other. That's for the tangle that you're asked about. While a cord is being pulled, its strands do slide together.
-- Only tested: that check itself, and that the drawing leaves a gap on both sides of the upper strand.
+- Checked on every deal: crossings are at least four cord widths apart and no shallower than 40 degrees, strands that don't cross keep two and a half widths apart, and no loop lies round an end. It's proved that the check holds every question to those numbers, measured at the beads that make up its shape. While a cord is being pulled, its strands do slide together.
+- Proved: a question's scene asks for a gap of half a cord width on each side of the upper strand, and no scene for less than half of that.
+- Only tested: that the smoother line that's drawn keeps the same angle and distance between crossings, and that the gap really shows. test/gaps.mjs plays the built site from screenshots, on three sizes of screen, and fails if a gap is faint or narrow, or if anything covers the tangle.
 
-**Knotted and unknotted puzzles are matched in crossing count.**
+**Knotted and unknotted puzzles are matched in crossing count, and nothing else gives the answer away.**
 - Checked on every deal: twins have the very same shape, differ at exactly one crossing, and have the number of crossings that's set for their round. It's proved that no puzzle is dealt without passing these checks.
-- Only tested: that about half of the cords are knots, and that the search for a tangle succeeds.
+- Proved: until it's pulled, a cord's scene is the same as its twin's but for that one crossing.
+- Proved: a round's answer is what its coin says.
+- Only tested: that the coin is fair, which is tried in every round of all 999,999 games, and that the search for a tangle succeeds.
+- Only tested: that the page adds no hint of its own. Two games with opposite answers in every round have to show the same words, classes and styles.
+- Not checked: that the coin is unrelated to the tangle's shape. They come from different draws of one random generator.
 
 **The score is fair.**
-- Proved: a round is answered once and can't be skipped, a right answer scores at least 100, and any other scores nothing.
-- Proved: an answer is counted as mistaking a loop for a knot only if it called a free cord a knot.
-- Only tested: the clock and its bonus, the totals, the ranking of loops, saving, and all that the page shows.
+- Proved: a round is answered once and can't be skipped. A right answer scores 100, and 10 for each second that the clock reports. Any other scores nothing, and isn't counted as right.
+- Proved: an answer is counted for or against a loop just when it judged a free cord in time, and against it just when it was wrong.
+- Proved: loops are ranked by the whole percentage of times that they fooled you, and the one that's named as your weakness has the highest.
+- Checked as a saved record is read: one whose counts can't be true is set aside. Its best score is taken on trust.
+- Only tested: the clock, the total score, which kind a loop is counted as, saving, and all that the page shows.
 
 ## The code
 
@@ -53,7 +63,8 @@ The code that pulls out loops only proposes motions. Each is watched frame by fr
 | shapes/ | Curves, where they cross, when they can be read, and how they settle |
 | tangles/ | Making twins, and recording their motions |
 | game/ | Rounds, scoring, the player's record, and the page's sentences |
-| pictures/, screens/ | The drawings and the views |
+| pictures/ | The scene, which is all that a picture may know of a cord, and how it's drawn |
+| screens/ | The views |
 | session.stet, memory.stet, links.stet | The game in progress, what's saved, and challenge links |
 
 The page uses Stet's look, icons, dialog and shortcuts. It leaves out extra/data_table, since the five kinds of loop are a ranked list of pictures and bars, with nothing to sort or filter. It leaves out toasts, since a copied link has to stay in view in case the copy failed.
