@@ -38,3 +38,22 @@ test "a strand can be drawn off another, but not through it" {
 test "a motion has to start from a picture of its diagram" {
   expect watch(diagram_of("Aa"), sagging(0.0), sagging(10.0), Grip {}) is none
 }
+
+// A Z whose top stroke sags in two places, which are far apart along it.
+fn sagging_twice(one: F64, other: F64) -> List<Point> {
+  top = restrung([point(0.0, 0.0), point(300.0, 0.0)], 21)
+  rest = [point(300.0, 130.0), point(0.0, 130.0), point(0.0, 400.0)]
+  List.filled_by(top.size, at => {
+    Point { ..top[at], y: if at == 5 { one } else if at == 15 { other } else { 0.0 } }
+  }) + rest
+}
+
+test "a strand can't be drawn through another between two frames, either" {
+  // One sag leaves the middle stroke and the other reaches it, both between frames 21 and 22.
+  (from, to) = (sagging_twice(203.0, 56.0), sagging_twice(61.0, 198.0))
+  expect watch(diagram_of("AbBa"), from, to, Grip {}) is none
+
+  motion = watch(diagram_of("ABba"), from, to, Grip { end: 20 }) else panic("it only lies on top")
+  expect motion.moves.map(timed => timed.frame) == [22, 22]
+  expect motion.moves.map(timed => timed.move) is [:separate(_), :overlap(_)]
+}
