@@ -20,7 +20,7 @@ It's written in Stet, whose pages are experimental. It has only been tried in Ch
 
 Every tangle is made twice. One twin starts as an overhand, figure-eight or figure-nine knot. The other starts straight, and is worked into the same shape with one crossing switched. Then the same loops are pulled out of both, and a coin decides which you see.
 
-The code that pulls out loops only proposes motions. Each is watched frame by frame, and refused unless every change in its crossings is one of the three Reidemeister moves. Those moves are recorded, and the reveal plays them backward.
+The code that pulls out loops only proposes motions. Each is watched at every frame, and again between any two looks in which a crossing has moved by more than a bead. It's refused unless every change that's seen is one of the three Reidemeister moves. Those moves are recorded, and the reveal plays them backward.
 
 ## The rules that it keeps
 
@@ -32,7 +32,7 @@ A proof here is about calls that return, and none says what a view draws. The pr
 - Proved: no sequence of these moves, however long, can take a known knot to a plain cord. The proof is by Fox colorings. That Reidemeister's moves are all that a real cord can do is his theorem, which is taken on trust. That the code allows every one of them is only tested.
 - Proved: the moves that a cord's motions show are just those in its record, in the same order. The question's scene is exactly the tangle that was checked. At each frame of the reveal, what's on top comes from the moves so far, and it ends at the diagram that the cord began as, with the stamp that fits it.
 - Checked on every deal: the tangle's shape crosses itself where its record says, and so does every frame of a motion as it's watched. It's proved that nothing gets by without those checks.
-- Only tested: that a motion's frames still match the record when it's played backward or on the other twin, that each motion starts where the last one ended, and that the SVG has the right strand on top. The tests read the drawn lines back, work out their knot determinant, and win whole games that way.
+- Only tested: that crossings slide from frame to frame and never jump, that a motion's frames still match the record when it's played backward or on the other twin, that each motion starts where the last one ended, and that the SVG has the right strand on top. The tests read the drawn lines back, work out their knot determinant, and win whole games that way.
 
 **Exactly two strands meet at each crossing, with a readable gap.**
 - Proved: in the record, each crossing has just two strands, one over and one under.

@@ -11,6 +11,9 @@ pub const frames_per_motion = 42
 // The time between two frames is halved this often, to tell apart moves that come close together.
 const most_halvings = 7
 
+// A crossing that has gone more beads than this between two looks may not be the same crossing.
+const longest_drift = 1.0
+
 // The beads that are picked up. Each time that they come to another strand, the next of `goes_over`
 // says whether they go over it or under it.
 pub data Grip { start: Int = 0, end: Int = 0, goes_over: List<Bool> = [true] }
@@ -116,7 +119,7 @@ fn Watcher.explain(edit self, before: Look, after: Look, frame: Int, halvings: I
       == (old @motion.moves).filter(timed => timed.frame <= seen)
   }
 
-  if before.seen.outline == after.seen.outline { return true }
+  if has_only_drifted(before.seen, after.seen) { return true }
   if halvings > 0 {
     middle = @look((before.time + after.time) / 2.0)
     return @explain(before, middle, frame, halvings - 1)
@@ -129,6 +132,16 @@ fn Watcher.explain(edit self, before: Look, after: Look, frame: Int, halvings: I
   if move is :twist(_) | :overlap(_) { @strands_met += 1 }
   @diagram = next
   @motion.moves.push(TimedMove { frame, move })
+  true
+}
+
+// The order of the passes isn't enough, since crossings can come apart and form again elsewhere.
+fn has_only_drifted(before: Silhouette, after: Silhouette) -> Bool {
+  if before.outline != after.outline { return false }
+  for at, place in before.places {
+    if not place.is_near(after.places[at], longest_drift) { return false }
+  }
+
   true
 }
 
