@@ -102,3 +102,18 @@ test "a slip loop goes both over and under, and a fold or a coil keeps to one le
   levels = levels_of_last_loop(twins.free)
   expect (levels.has(true) and levels.has(false)) == (kind == :slip)
 }
+
+// Whether the cord goes through two crossings, and then straight back through them both.
+fn has_curl_on_curl(cord: Cord) -> Bool {
+  outline = cord.diagram().outline()
+  for at in 3..outline.size {
+    if outline[at] == at - 3 and outline[at - 1] == at - 2 { return true }
+  }
+
+  false
+}
+
+test "curls don't pile up into a twist" {
+  twins = tangle(7, :curl, each(0..10)) else panic("no tangle was found")
+  expect not has_curl_on_curl(twins.knotted)
+}
