@@ -1,6 +1,7 @@
 // The kinds of loop that disguise a cord, and how each is pulled out of it.
 import json { Json }
 import random { Rng }
+import ../knots/diagram { Diagram, Pass }
 import ../knots/moves { Move }
 import ../shapes/crossings { silhouette }
 import ../shapes/curve { heading, restrung, spliced, through }
@@ -82,6 +83,31 @@ pub fn lies_like(kind: Loop, cord: Cord, grip: Grip) -> Bool {
   }
 
   (goes_over and goes_under) == (kind == :slip)
+}
+
+// Two loops of one kind can add up to a loop of another, which is what the player would then see.
+pub fn shows_no_other_kind(diagram: Diagram, kind: Loop) -> Bool {
+  for tip in 1..diagram.passes.size - 2 {
+    if deep_loop_at(diagram.passes, tip) is some(seen) and seen != kind { return false }
+  }
+
+  true
+}
+
+// The loop, if it's at least two crossings deep, whose tip comes just after the pass at `tip`.
+fn deep_loop_at(passes: [Pass], tip: Int) -> Loop? {
+  if passes[tip].partner == tip + 1 and passes[tip - 1].partner == tip + 2 {
+    return if passes[tip - 1].is_over == passes[tip].is_over { Loop.fold } else { Loop.twist }
+  }
+
+  // Follow the two sides back from the tip, for as long as they cross the same strands together.
+  for depth in 0..=tip {
+    (one, other) = (passes[tip - depth], try passes.get(tip + 1 + depth))
+    if (one.partner - other.partner).abs() != 1 or one.is_over != other.is_over { return none }
+    if one.is_over != passes[tip].is_over { return Loop.slip }
+  }
+
+  none
 }
 
 fn outline(kind: Loop, edit rng: Rng) -> List<(F64, F64)> {

@@ -15,3 +15,18 @@ test "a loop is counted as the kind whose moves made it" {
   )
   expect Loop.all.filter(kind => is_made_by(kind, moves)) == kinds
 }
+
+test "a loop that's two crossings deep can only be counted as the kind that it looks like" {
+  (code, kinds) = each<(Text, List<Loop>)>(
+    ("", Loop.all),
+    ("AaBb", Loop.all),      // Two curls, side by side.
+    ("AbCaBc", Loop.all),    // An overhand knot.
+    ("ABCDcbda", Loop.all),  // A loop that stays on top of two strands.
+    ("AbBa", [:twist]),
+    ("ABba", [:fold]),
+    ("AbcDdaBC", [:slip]),
+    ("AbcdeFfaBEDC", [:slip]),  // It goes under two strands, and over a third.
+  )
+  diagram = Diagram.parse(code) else panic("{code} isn't a diagram")
+  expect Loop.all.filter(kind => shows_no_other_kind(diagram, kind)) == kinds
+}

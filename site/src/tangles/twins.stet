@@ -6,7 +6,7 @@ import ../shapes/curve { place }
 import ../shapes/point { Point }
 import ../shapes/readable { is_readable }
 import ./cord { Cord }
-import ./loops { Loop }
+import ./loops { Loop, shows_no_other_kind }
 
 // `switched` is the position of a pass through the crossing that differs.
 pub type Twins {
@@ -19,6 +19,8 @@ pub type Twins {
   claim @knotted.shape() == @free.shape() and is_readable(@free.shape())
   claim differ_only_at(@knotted.diagram(), @free.diagram(), @switched)
   claim silhouette(@free.shape()).outline == @free.diagram().outline()
+  // A mistake is put down to the disguise. The knot has no loops of its own, so it shows just those.
+  claim shows_no_other_kind(@knotted.diagram(), @disguise)
 
 pub spec fn differ_only_at(one: Diagram, other: Diagram, switched: Int) -> Bool {
   0 <= switched < one.passes.size
