@@ -19,7 +19,8 @@ pub type Twins {
   claim @knotted.shape() == @free.shape() and is_readable(@free.shape())
   claim differ_only_at(@knotted.diagram(), @free.diagram(), @switched)
   claim silhouette(@free.shape()).outline == @free.diagram().outline()
-  // A mistake is put down to the disguise. The knot has no loops of its own, so it shows just those.
+  // A mistake is put down to the disguise. The knot has no loops of its own, so it shows just
+  // those.
   claim shows_no_other_kind(@knotted.diagram(), @disguise)
 
 pub spec fn differ_only_at(one: Diagram, other: Diagram, switched: Int) -> Bool {
@@ -41,6 +42,7 @@ pub fn Twins.of(take knotted: Cord, take free: Cord, disguise: Loop) -> Twins? {
   if not knotted.history.is_knotted() or free.history.is_knotted() { return none }
   if knotted.shape() != free.shape() or not is_readable(free.shape()) { return none }
   if silhouette(free.shape()).outline != free.diagram().outline() { return none }
+  if not shows_no_other_kind(knotted.diagram(), disguise) { return none }
   switched = free.diagram().passes.common_prefix(knotted.diagram().passes).size
   if switched == knotted.diagram().passes.size { return none }
   if free.diagram() != knotted.diagram().with_switch(switched) { return none }
