@@ -31,6 +31,13 @@ test "the keys answer too" {
   expect (tab.count(css(".pip.right")), tab.count(css(".pip.wrong"))) == (1, 1)
 }
 
+test "the keys still answer after a click on the score" {
+  tab = start_game(1)
+  tab.click(css(".score"))
+  tab.press("k")
+  expect text_of(tab, "h2") == "You said knot. Pulling…"
+}
+
 test "the clock stops while the tab is hidden" {
   tab = start_game(1)
   tab.hide()
