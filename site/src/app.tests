@@ -31,11 +31,14 @@ test "the keys answer too" {
   expect (tab.count(css(".pip.right")), tab.count(css(".pip.wrong"))) == (1, 1)
 }
 
-test "the keys still answer after a click on the score" {
+test "the keys answer wherever the last click was, and with caps lock on" {
   tab = start_game(1)
-  tab.click(css(".score"))
-  tab.press("k")
-  expect text_of(tab, "h2") == "You said knot. Pulling…"
+  tab.click(css(each("h1", ".progress", ".score", ".mat", "h2", "[role=timer]")))
+  (key, said) = each(("k", "knot"), ("K", "knot"), ("n", "no knot"), ("N", "no knot"))
+  tab.press("ctrl+k")
+  expect tab.is_visible("Will it pull into a knot?")
+  tab.press(key)
+  expect text_of(tab, "h2") == "You said {said}. Pulling…"
 }
 
 test "the clock stops while the tab is hidden" {
