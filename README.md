@@ -68,4 +68,4 @@ A proof here is about calls that return, and none says what a view draws. The pr
 | screens/ | The views |
 | session.stet, memory.stet, links.stet | The game in progress, what's saved, and challenge links |
 
-The page uses Stet's look, icons, dialog and shortcuts. It leaves out extra/data_table, since the five kinds of loop are a ranked list of pictures and bars, with nothing to sort or filter. It leaves out toasts, since a copied link has to stay in view in case the copy failed.
+The page uses Stet's look, icons, dialog and the key caps of shortcuts. It waits for the answer keys on the window, since a shortcuts listener on the question would hear them only while the focus was inside it. It leaves out extra/data_table, since the five kinds of loop are a ranked list of pictures and bars, with nothing to sort or filter. It leaves out toasts, since a copied link has to stay in view in case the copy failed.

@@ -12,7 +12,6 @@ const too_soon = 350ms
 pub view Question(puzzle: Puzzle, seconds: Int?, on.answer: (Call, u8)) {
   var seconds_left = F64(seconds else 0)
   var is_ready = false
-  var listener = shortcuts.Listener()
   live choices = choices_for(puzzle.is_pair)
 
   fn answer(call: Call) {
@@ -35,13 +34,7 @@ pub view Question(puzzle: Puzzle, seconds: Int?, on.answer: (Call, u8)) {
     answer(:too_slow)
   }
 
-  <section
-    class="round"
-    aria-label="Question"
-    tabindex="-1"
-    autofocus
-    on.keydown={if @listener.press(event, @choices) is some(call) { answer(call) }}
-  >
+  <section class="round" aria-label="Question" tabindex="-1" autofocus>
     <Mat puzzle={puzzle}/>
     <div class="panel question">
       <div class="prompt">
@@ -63,7 +56,7 @@ pub view Question(puzzle: Puzzle, seconds: Int?, on.answer: (Call, u8)) {
           on.click={answer(choice.id)}
         >
           {choice.label}
-          <KeyCaps keys={choice.keys}/>
+          <Key letter={choice.keys} on.press={answer(choice.id)}/>
         </button>
       }
     </div>
@@ -82,6 +75,21 @@ fn choices_for(is_pair: Bool) -> List<Command<Call>> {
       Command { id: :no_knot, label: "No knot", keys: "n" },
     ]
   }
+}
+
+// Shows a letter's key, and hears it wherever the focus is.
+view Key(letter: shortcuts.Keys, on.press) {
+  fn listen_for(key: Str) {
+    loop {
+      await Window.wait_for_key(key)
+      await on.press()
+    }
+  }
+
+  task small { await listen_for(letter) }
+  task capital { await listen_for(letter.upper_ascii()) }
+
+  <KeyCaps keys={letter}/>
 }
 
 view Clock(left: F64, allowed: Int) {
