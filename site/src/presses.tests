@@ -1,0 +1,22 @@
+// Page tests of a press that was meant for the screen before.
+import test_tabs { BrowserTab, becomes_true, css, wait }
+import ./playing { start_game, text_of }
+
+with test_tabs
+
+// Presses whatever is at this place in the window.
+fn press_at(tab: BrowserTab, x: F64, y: F64) {
+  tab.point_at(css("main"), x, y)
+  tab.pointer_down()
+  tab.pointer_up()
+}
+
+test "a click that's just too late doesn't skip the result" {
+  tab = start_game(1)
+  tab.set_reduced_motion(true)
+  button = tab.bounding_box("No knot")
+  expect becomes_true(11s, () => tab.is_visible(css(".reveal")))
+  wait(150ms)
+  press_at(tab, button.x + button.width / 2.0, button.y + button.height / 2.0)
+  expect text_of(tab, "h2").starts_with("Too slow.")
+}
