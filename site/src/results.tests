@@ -66,7 +66,7 @@ test "a cord can be reviewed without changing the record, and the next game star
   expect text_of(tab, "dialog .words p").starts_with("You took curls for a knot.")
   expect shows_knot(tab, place: 2) and tab.count(css(".ring")) == 2
   wait(10s)
-  expect text_of(tab, ".caption") == "No knot | Knot"
+  expect text_of(tab, ".caption") == "No knot | Knot" and tab.is_focused("Close")
   tab.click("Close")
   expect text_of(tab, ".tally") == tallies
 

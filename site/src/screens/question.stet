@@ -4,24 +4,17 @@ import ../game/game { Call }
 import ../game/rounds { Puzzle }
 import ./frames { Stopwatch }
 import ./mat { Mat }
-
-// An answer this soon is the second half of a double click on the button that was here before.
-const too_soon = 350ms
+import ./readiness { readiness }
 
 // `seconds` is none if there's no clock. `on.answer` sends the call, and the whole seconds left.
 pub view Question(puzzle: Puzzle, seconds: Int?, on.answer: (Call, u8)) {
   var seconds_left = F64(seconds else 0)
-  var is_ready = false
+  live controls = readiness()
   live choices = choices_for(puzzle.is_pair)
 
   fn answer(call: Call) {
-    if not @is_ready { return }
+    if not @controls.is_ready { return }
     on.answer((call, u8(@seconds_left.floor().to_int_clamped(0, 255))))
-  }
-
-  task get_ready {
-    await sleep(too_soon)
-    @is_ready = true
   }
 
   task count_down {

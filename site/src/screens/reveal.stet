@@ -5,6 +5,7 @@ import ../game/rounds { Puzzle }
 import ../game/words
 import ./frames { Stopwatch, frames_pulled, prefers_stillness }
 import ./mat { Mat, frames_to_pull }
+import ./readiness { readiness }
 
 // `exit` labels the button that leaves. `on.verdict` is sent when the result is first shown. In a
 // review the player knows it already, so it isn't held back.
@@ -20,6 +21,7 @@ pub view Reveal(
   var has_verdict = is_review
   var shows_twin = false
   var has_used_slider = false
+  live controls = readiness()
   live total = frames_to_pull(puzzle, shows_twin: @shows_twin)
 
   fn stop_at(frames: Int) {
@@ -68,13 +70,18 @@ pub view Reveal(
           <h2>{words.while_pulling(puzzle, answer.call)}</h2>
         }
       </div>
-      <div class="tools">
+      <div class="tools" inert={not @controls.is_ready}>
         if @has_verdict {
           <button class="icon" aria-label="Pull again" on.click={pull()}>
             <Icon name={icons.rotate_ccw}/>
           </button>
         } else {
-          <button class="icon" aria-label="Skip" autofocus on.click={take_hold(@total)}>
+          <button
+            class="icon"
+            aria-label="Skip"
+            autofocus={@controls.is_ready}
+            on.click={take_hold(@total)}
+          >
             <Icon name={icons.skip_forward}/>
           </button>
         }
@@ -96,7 +103,12 @@ pub view Reveal(
         }
       </div>
       if @has_verdict {
-        <button class="primary exit" autofocus={not @has_used_slider} on.click={on.exit()}>
+        <button
+          class="primary exit"
+          inert={not @controls.is_ready}
+          autofocus={@controls.is_ready and not @has_used_slider}
+          on.click={on.exit()}
+        >
           {exit}
         </button>
       }
