@@ -10,6 +10,8 @@ const sittings = [
   { game: 900_339, width: 360, height: 640, deviceScaleFactor: 2 },
   // In round 6, a loop reaches the corner where the cord's name is.
   { game: 66_576, width: 800, height: 380, deviceScaleFactor: 2 },
+  // A small window on a desktop's screen has the fewest pixels for a gap.
+  { game: 3, width: 740, height: 520, deviceScaleFactor: 1 },
 ];
 
 // Lengths are in the picture's units, in which the cord is 12 wide and a gap should be 6. Pixels
