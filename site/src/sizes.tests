@@ -1,0 +1,39 @@
+// Page tests of a question in windows of many sizes.
+import test_tabs { BrowserTab, css }
+import ./pictures/reading { least_gap }
+import ./playing { go_on, start_game }
+
+with test_tabs
+
+const least_gap_pixels = 3.0
+
+// How wide a gap is on the screen, or none if the picture is a close-up, which is as large as fits.
+fn gap_pixels(tab: BrowserTab) -> F64? {
+  picture = css(".place:first-child svg")
+  if tab.attribute(picture, "viewBox") != "0 0 1000 640" { return none }
+
+  // In a tall space, the picture is turned on its side.
+  box = tab.bounding_box(picture)
+  least_gap * min(max(box.width, box.height) / 1000.0, min(box.width, box.height) / 640.0)
+}
+
+test "in any window, a question's gaps are three pixels wide or it's in close-up" {
+  set_time_limit(120s)
+  tab = start_game(3, "Play with no clock")
+
+  // Round 1 has one cord, and round 6 a pair.
+  for _ in 1..each(1, 6) {
+    tab.click("Knot")
+    go_on(tab)
+  }
+
+  for width in 352..=1216 by 96 {
+    for height in 352..=928 by 48 {
+      tab.resize(width, height)
+      expect gap_pixels(tab) is none or gap_pixels(tab) is some(gap) and gap >= least_gap_pixels
+    }
+  }
+
+  // With room to spare, the plug and the earbuds are in the picture too.
+  expect gap_pixels(tab) is not none
+}
