@@ -38,7 +38,8 @@ A proof here is about calls that return, and none says what a view draws. The pr
 - Proved: in the record, each crossing has just two strands, one over and one under.
 - Checked on every deal: crossings are at least four cord widths apart and no shallower than 40 degrees, strands that don't cross keep two and a half widths apart, and no loop lies round an end. It's proved that the check holds every question to those numbers, measured at the beads that make up its shape. While a cord is being pulled, its strands do slide together.
 - Proved: a question's scene asks for a gap of half a cord width on each side of the upper strand, and no scene for less than half of that.
-- Only tested: that the smoother line that's drawn keeps the same angle and distance between crossings, and that the gap really shows. test/gaps.mjs plays the built site from screenshots, on three sizes of screen, and fails if a gap is faint or narrow, or if anything covers the tangle.
+- Only tested: that the smoother line that's drawn keeps the same angle and distance between crossings, and that the gap really shows. test/gaps.mjs plays the built site from screenshots, on four sizes of screen, and fails if a gap is faint or narrow, or if anything covers the tangle.
+- Only tested: in a window where the whole table would have gaps under three pixels, a question is a close-up of its tangle. On a small phone, a large tangle's gaps can still be under two.
 
 **Knotted and unknotted puzzles are matched in crossing count, and nothing else gives the answer away.**
 - Checked on every deal: twins have the very same shape, differ at exactly one crossing, and have the number of crossings that's set for their round. It's proved that no puzzle is dealt without passing these checks.

@@ -1,5 +1,5 @@
-// Page tests of a question in windows of many sizes.
-import test_tabs { BrowserTab, css }
+// Page tests in windows of many sizes.
+import test_tabs { BrowserTab, css, open_tab }
 import ./pictures/reading { least_gap }
 import ./playing { go_on, start_game }
 
@@ -30,10 +30,16 @@ test "in any window, a question's gaps are three pixels wide or it's in close-up
   for width in 352..=1216 by 96 {
     for height in 352..=928 by 48 {
       tab.resize(width, height)
-      expect gap_pixels(tab) is none or gap_pixels(tab) is some(gap) and gap >= least_gap_pixels
+      if gap_pixels(tab) is some(gap) { expect gap >= least_gap_pixels }
     }
   }
 
   // With room to spare, the plug and the earbuds are in the picture too.
   expect gap_pixels(tab) is not none
+}
+
+test "the first screen shows the whole pair of earphones, even on a phone" {
+  tab = open_tab("/")
+  tab.resize(360, 640)
+  expect tab.attribute(css(".place svg"), "viewBox") == "0 0 1000 640"
 }

@@ -38,5 +38,9 @@ pub view Demo() {
     }
   }
 
-  <Mat puzzle={@puzzle} undone={if @undone == 0 { none } else { @undone }}/>
+  <Mat
+    puzzle={@puzzle}
+    undone={if @undone == 0 { none } else { @undone }}
+    keeps_ends_in_view={true}
+  />
 }

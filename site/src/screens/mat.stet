@@ -7,17 +7,27 @@ import ../pictures/scene { scene }
 import ../shapes/point { Point }
 import ../tangles/cord { Cord }
 
-// Two whole cords on such a screen would have gaps too small to see.
-const small_screen = "(width < 46rem), (height < 32rem)"
+// In these windows, a picture of the whole table would have gaps less than three pixels wide.
+const small_for_one = "(height < 34rem), (width < 22rem), (width < 46rem) and (height < 49rem)"
+
+const small_for_two = "(height < 34rem), (width < 46rem), (width < 68rem) and (height < 45rem), "
+  + "(orientation: portrait) and (height < 55rem)"
 
 // `undone` is none while the question is open, and then nothing on the mat hints at the answer.
-pub view Mat(puzzle: Puzzle, undone: Int? = none, shows_twin: Bool = false) {
-  var is_cramped = Window.matches_media(small_screen)
+pub view Mat(
+  puzzle: Puzzle,
+  undone: Int? = none,
+  shows_twin: Bool = false,
+  keeps_ends_in_view: Bool = false,
+) {
+  var is_small_for_one = Window.matches_media(small_for_one)
+  var is_small_for_two = Window.matches_media(small_for_two)
 
   task follow_window {
     loop {
       await Window.wait_for(["resize"])
-      @is_cramped = Window.matches_media(small_screen)
+      @is_small_for_one = Window.matches_media(small_for_one)
+      @is_small_for_two = Window.matches_media(small_for_two)
     }
   }
 
@@ -30,17 +40,23 @@ pub view Mat(puzzle: Puzzle, undone: Int? = none, shows_twin: Bool = false) {
         name={first}
         undone={undone}
         ring={ring}
-        is_close_up={@is_cramped}
+        is_close_up={@is_small_for_two}
       />
       <Place
         cord={puzzle.twin()}
         name={second}
         undone={undone}
         ring={ring}
-        is_close_up={@is_cramped}
+        is_close_up={@is_small_for_two}
       />
     } else {
-      <Place cord={puzzle.cord()} name="" undone={undone} ring={none} is_close_up={false}/>
+      <Place
+        cord={puzzle.cord()}
+        name=""
+        undone={undone}
+        ring={none}
+        is_close_up={@is_small_for_one and not keeps_ends_in_view}
+      />
     }
   </div>
 }
