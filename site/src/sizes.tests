@@ -1,7 +1,7 @@
 // Page tests in windows of many sizes.
 import test_tabs { BrowserTab, css, open_tab }
 import ./pictures/reading { least_gap }
-import ./playing { go_on, start_game }
+import ./playing { go_on, say, shows_knot, start_game }
 
 with test_tabs
 
@@ -42,4 +42,12 @@ test "the first screen shows the whole pair of earphones, even on a phone" {
   tab = open_tab("/")
   tab.resize(360, 640)
   expect tab.attribute(css(".place svg"), "viewBox") == "0 0 1000 640"
+}
+
+test "the score fits on the narrowest phone" {
+  tab = start_game(3)
+  say(tab, shows_knot(tab))
+  go_on(tab)
+  tab.resize(320, 568)
+  expect not tab.overflows_horizontally(css("html"))
 }
