@@ -1,7 +1,7 @@
 // Page tests in windows of many sizes.
 import test_tabs { BrowserTab, css, open_tab }
 import ./pictures/reading { least_gap }
-import ./playing { go_on, say, shows_knot, start_game }
+import ./playing { go_on, say, shows_knot, start_game, wait_for_question }
 
 with test_tabs
 
@@ -44,10 +44,27 @@ test "the first screen shows the whole pair of earphones, even on a phone" {
   expect tab.attribute(css(".place svg"), "viewBox") == "0 0 1000 640"
 }
 
-test "the score fits on the narrowest phone" {
+fn expect_no_overflow(tab: BrowserTab) {
+  for (width, height) in [(320, 568), (568, 320)] {
+    tab.resize(width, height)
+    expect not tab.overflows_horizontally(css("html"))
+  }
+}
+
+test "every screen of a game with a top score fits the smallest phone, either way up" {
+  set_time_limit(120s)
   tab = start_game(3)
-  say(tab, shows_knot(tab))
-  go_on(tab)
-  tab.resize(320, 568)
-  expect not tab.overflows_horizontally(css("html"))
+  for round in 1..=12 {
+    expect_no_overflow(tab)
+    say(tab, shows_knot(tab))
+    tab.click("Skip")
+    expect_no_overflow(tab)
+    tab.click(css(".exit"))
+    if round < 12 { wait_for_question(tab) }
+  }
+
+  expect tab.is_visible("12 of 12 right")
+  expect_no_overflow(tab)
+  tab.click("Back to the start")
+  expect_no_overflow(tab)
 }
