@@ -2,7 +2,7 @@ header { display: grid; grid-template-columns: 1fr auto 1fr; align-items: center
 h1 { font-size: 1.15rem; white-space: nowrap }
 
 .progress { display: flex; align-items: center; gap: 0.45rem }
-.pip { width: 0.8rem; height: 0.8rem; border-radius: 50%; background: var(--raised) }
+.pip { width: 0.8rem; min-width: 0; aspect-ratio: 1; border-radius: 50%; background: var(--raised) }
 .pip.current { outline: 2px solid var(--cord); outline-offset: 2px }
 .pip.right { background: var(--free) }
 
@@ -17,7 +17,7 @@ h1 { font-size: 1.15rem; white-space: nowrap }
 .waiting { place-self: center; color: var(--faint) }
 
 @media (width < 46rem) {
-  header { grid-template-columns: auto 1fr }
+  header { grid-template-columns: minmax(0, 1fr) auto }
   h1 { position: absolute; clip-path: inset(50%) }
   .progress { gap: 0.35rem; padding-inline-start: 0.25rem }
 }
