@@ -52,6 +52,7 @@ test "the results count only the free cords that were taken for knots" {
   tab.click("Forget my record")
   tab.click("Forget")
   expect text_of(tab, ".report h3") == "No loop has fooled you yet"
+  expect text_of(tab, ".best") == "240 points."
 }
 
 test "a cord can be reviewed without changing the record, and the next game starts afresh" {
