@@ -73,7 +73,7 @@ fn best_line(game: Game, best: Int) -> Text {
   points = "{score.with_commas()} points"
   if not game.is_timed { return "{points}, with no clock." }
   if score < best { return "{points}. Your best is {best.with_commas()}." }
-  if score > 0 { "{points}. That's your best yet!" } else { "{points}." }
+  if score == best and score > 0 { "{points}. That's your best yet!" } else { "{points}." }
 }
 
 view Tile(round: Int, puzzle: Puzzle, answer: Answer, on.pick) {
