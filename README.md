@@ -47,7 +47,7 @@ A proof here is about calls that return, and none says what a view draws. The pr
 - Proved: a round's answer is what its coin says.
 - Only tested: that the coin is fair, which is tried in every round of all 999,999 games, and that the search for a tangle succeeds.
 - Only tested: that the page adds no hint of its own. Two games with opposite answers in every round have to show the same words, classes and styles.
-- Not checked: that the coin is unrelated to the tangle's shape. They come from different draws of one random generator.
+- Only tested: that the coin is unrelated to the tangle's shape. They come from different draws of one random generator, and the first round of 600 games is compared by five measures of shape.
 
 **The score is fair.**
 - Proved: a round is answered once and can't be skipped. A right answer scores 100, and 10 for each second that the clock reports. Any other scores nothing, and isn't counted as right.

@@ -47,7 +47,7 @@ pub fn deal(number: GameNumber, round: Round) -> Puzzle {
   claim result.cord().diagram().crossing_count() == plans[round].crossing_count
   claim result.twins.disguise == plans[round].disguise and result.is_pair == plans[round].is_pair
 
-  // The coin alone decides the answer, and has no say in the tangle.
+  // The coin alone decides the answer. That the tangle doesn't follow the coin is only tested.
   claim result.is_knotted == coin(number, round)
   claim identical(result.twins, twins_for(number, round))
 

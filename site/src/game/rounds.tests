@@ -1,5 +1,7 @@
 import ../knots/determinant { determinant }
-import ../shapes/crossings { silhouette }
+import ../shapes/crossings { crossings, silhouette }
+import ../shapes/curve { length }
+import ../shapes/point { Point }
 
 test "every round can be dealt, with the answer that its determinant gives" {
   round = each(0..round_count)
@@ -60,6 +62,37 @@ test "some rounds' answers don't tell the others', since every list of 12 is as 
   }
 
   expect games_with.all(games => 166 <= games <= 322)
+}
+
+// What a glance could tell of a shape: its length, its height, its width, and where its ends lie.
+fn looks_of(beads: [Point]) -> List<F64> {
+  spots = crossings(beads).map(met => met.spot.x)
+  height = spread(beads.map(bead => bead.y))
+  [length(beads), height, spread(spots), beads[0].y, beads[beads.size - 1].y]
+}
+
+fn mean(values: [F64]) -> F64 { values.sum() / F64(values.size) }
+
+// The standard deviation.
+fn spread(values: [F64]) -> F64 {
+  middle = mean(values)
+  mean(values.map(value => (value - middle) * (value - middle))).sqrt()
+}
+
+test "knots and free cords look alike, to within five standard deviations of chance" {
+  set_time_limit(120s)
+  var knots = List<List<F64>>(), frees = List<List<F64>>()
+  for number in 1..=600 {
+    puzzle = deal(number, 0)
+    looks = looks_of(puzzle.cord().shape())
+    if puzzle.is_knotted { knots.push(looks) } else { frees.push(looks) }
+  }
+
+  for n in 0..knots[0].size {
+    (one, other) = (knots.map(looks => looks[n]), frees.map(looks => looks[n]))
+    chance = spread(one + other) * (1.0 / F64(one.size) + 1.0 / F64(other.size)).sqrt()
+    expect mean(one).is_near(mean(other), 5.0 * chance)
+  }
 }
 
 test "every kind of loop comes up more than once, and pairs wait for the harder rounds" {
