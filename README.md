@@ -51,7 +51,7 @@ A proof here is about calls that return, and none says what a view draws. The pr
 
 **The score is fair.**
 - Proved: a round is answered once and can't be skipped. A right answer scores 100, and 10 for each second that the clock reports. Any other scores nothing, and isn't counted as right.
-- Proved: an answer is counted for or against a loop just when it judged a free cord in time, and against it just when it was wrong.
+- Proved: an answer is counted for or against a loop just when it judged a free cord in time, and against it just when it was wrong. Counting it changes nothing else in the record.
 - Proved: loops are ranked by the whole percentage of times that they fooled you, and the one that's named as your weakness has the highest.
 - Checked on every deal: a round's loops don't add up to another kind, as two curls can to a twist, or two folds to a slip loop. It's proved that no puzzle is dealt without this check.
 - Checked as a saved record is read: one whose counts can't be true is set aside. Its best score is taken on trust.

@@ -24,6 +24,7 @@ pub fn Record.count(edit self, kind: Loop, was_fooled: Bool) {
   }
 
   claim every other: Loop { other == kind or @tally(other) == old @tally(other) }
+  claim @best_score == old @best_score
 
   Tally { seen, mistaken } = @tally(kind)
   if seen == most_seen { return }
