@@ -5,6 +5,7 @@ A tangled pair of earphones lies on a mat. You have a few seconds to say whether
 - A game is 12 rounds, from 4 crossings up to 12. Answer with the buttons, or with K and N.
 - Four of the later rounds show near twins that differ at one crossing. Pick the knot, with A or B.
 - After each answer the cord is pulled. Drag the slider to go back and forth, or ask to see the cord's twin.
+- A question or a reveal ignores presses for its first 350 ms, since those were meant for the screen before.
 - A right answer scores 100, and 10 for each whole second left. You can also play with no clock, which sets no best score. The clock stops while the tab is hidden.
 - The results show which loops you take for knots: curls, twists, folds, coils or slip loops. Only free cords that you answered in time count. The counts and your best score are kept in your browser.
 - "Challenge a friend" copies a link that deals the same cords. Reloading leaves the game that you're in.
@@ -15,6 +16,12 @@ It's written in Stet, whose pages are experimental. It has only been tried in Ch
     stet test           # with --scripts, also test/gaps.mjs, which needs node and Chromium
     stet prove
     stet release        # writes the site to site/dist
+
+## Questions for the owner
+
+- **Should a challenge link outlast a change to the tangler?** A link holds only the game's number, so a new version can deal it different tangles, with the same answers. The alternative is a version in the link, and keeping each old tangler.
+- **Should every timed game count toward the best score?** A link can be replayed with its answers known, and a best score that's edited by hand is believed, however large. Both affect only that player, and "Forget my record" clears them. The alternative is to leave out linked games, and to refuse a saved score above 2,520.
+- **Should a mistake always be put down to the round's disguise?** Every free cord also holds its twin's knot with one crossing switched, which can look like a fold or a slip loop, and may be what fooled the player. The alternative is to ask the player which loop it was.
 
 ## How a tangle is made
 
