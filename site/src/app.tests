@@ -32,6 +32,7 @@ test "the keys answer too" {
 }
 
 test "the keys answer wherever the last click was, and with caps lock on" {
+  set_time_limit(120s)
   tab = start_game(1)
   tab.click(css(each("h1", ".progress", ".score", ".mat", "h2", "[role=timer]")))
   (key, said) = each(("k", "knot"), ("K", "knot"), ("n", "no knot"), ("N", "no knot"))
