@@ -27,7 +27,7 @@ It's written in Stet, whose pages are experimental. It has only been tried in Ch
 
 Every tangle is made twice. One twin starts as an overhand, figure-eight or figure-nine knot. The other starts straight, and is worked into the same shape with one crossing switched. Then the same loops are pulled out of both, and a coin decides which you see.
 
-The code that pulls out loops only proposes motions. Each is watched at every frame, and again between any two looks in which a crossing has moved by more than a bead. It's refused unless every change that's seen is one of the three Reidemeister moves. Those moves are recorded, and the reveal plays them backward.
+The code that pulls out loops only proposes motions. Each is watched at every frame, and again between any two looks in which a crossing has moved by more than a bead. It's refused unless every change that's seen is one of the three Reidemeister moves. Those moves are recorded, and the reveal plays them backward. A change that comes and goes in one spot, between two looks, isn't seen, and is in no frame that's drawn.
 
 ## The rules that it keeps
 
@@ -60,7 +60,7 @@ A proof here is about calls that return, and none says what a view draws. The pr
 - Proved: a round is answered once and can't be skipped. A right answer scores 100, and 10 for each second that the clock reports. Any other scores nothing, and isn't counted as right.
 - Proved: an answer is counted for or against a loop just when it judged a free cord in time, and against it just when it was wrong. Counting it changes nothing else in the record.
 - Proved: loops are ranked by the whole percentage of times that they fooled you, and the one that's named as your weakness has the highest.
-- Checked on every deal: a round's loops don't add up to another kind, as two curls can to a twist, or two folds to a slip loop. It's proved that no puzzle is dealt without this check.
+- Checked on every deal: on the knotted twin, a round's loops don't add up to a twist, a fold or a slip loop that isn't its kind, as two curls can to a twist. It's proved that no puzzle is dealt without this check. The free twin's switched crossing can still make one.
 - Checked as a saved record is read: one whose counts can't be true is set aside. Its best score is taken on trust.
 - Only tested: the clock, the total score, how each kind of loop is recognized, saving, and all that the page shows.
 

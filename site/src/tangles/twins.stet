@@ -19,8 +19,7 @@ pub type Twins {
   claim @knotted.shape() == @free.shape() and is_readable(@free.shape())
   claim differ_only_at(@knotted.diagram(), @free.diagram(), @switched)
   claim silhouette(@free.shape()).outline == @free.diagram().outline()
-  // A mistake is put down to the disguise. The knot has no loops of its own, so it shows just
-  // those.
+  // A mistake is put down to the disguise. This looks at the knot, which adds no loops of its own.
   claim shows_no_other_kind(@knotted.diagram(), @disguise)
 
 pub spec fn differ_only_at(one: Diagram, other: Diagram, switched: Int) -> Bool {
