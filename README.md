@@ -7,7 +7,7 @@ A tangled pair of earphones lies on a mat. You have a few seconds to say whether
 - After each answer the cord is pulled. Drag the slider to go back and forth, or ask to see the cord's twin.
 - A question or a reveal ignores presses for its first 350 ms, since those were meant for the screen before.
 - A right answer scores 100, and 10 for each whole second left. You can also play with no clock, which sets no best score. The clock stops while the tab is hidden.
-- The results show which loops you take for knots: curls, twists, folds, coils or slip loops. Only free cords that you answered in time count. The counts and your best score are kept in your browser.
+- The results show how often you took a free cord for a knot, by its round's kind of loop: curls, twists, folds, coils or slip loops. Only free cords that you answered in time count. The counts, your best score and which games you've played are kept in your browser.
 - "Challenge a friend" copies a link that deals the same cords. Reloading leaves the game that you're in.
 
 It's written in Stet, whose pages are experimental. It has only been tried in Chromium, and it can't be played without seeing the picture.
@@ -17,11 +17,17 @@ It's written in Stet, whose pages are experimental. It has only been tried in Ch
     stet prove
     stet release        # writes the site to site/dist
 
-## Questions for the owner
+## Replays, mistakes and links
 
-- **Should a challenge link outlast a change to the tangler?** A link holds only the game's number, so a new version can deal it different tangles, with the same answers. The alternative is a version in the link, and keeping each old tangler.
-- **Should every timed game count toward the best score?** A link can be replayed with its answers known, and a best score that's edited by hand is believed, however large. Both affect only that player, and "Forget my record" clears them. The alternative is to leave out linked games, and to refuse a saved score above 2,520.
-- **Should a mistake always be put down to the round's disguise?** Every free cord also holds its twin's knot with one crossing switched, which can look like a fold or a slip loop, and may be what fooled the player. The alternative is to ask the player which loop it was.
+**A replay doesn't count.** A game is a replay if, when it's started, this browser has already answered a round of that game number, with or without the clock. Running out of time is an answer. A replay is played and scored as usual, but sets no best score and changes no loop's counts. Its link's first screen and its results both say so.
+- "Forget my record" also forgets which games were played. A record from before replays were noted has no games played.
+- A game is settled as a replay or not when it starts. So two tabs that both start it before either answers will both count.
+- A game that was left partway is a replay from then on, and so is a random game that happens to have a played one's number.
+- Only this browser's record is asked, so the first play of a friend's link counts. A best score that's edited by hand is believed, however large.
+
+**The page doesn't say what fooled you.** A mistake is counted under its round's kind of loop, but a count can't say which loop fooled the player. Every free cord also holds its twin's knot with one crossing switched, which can look like a fold or a slip loop, and the twins of a pair have the same loops. So a reveal only says which loops the cord had.
+
+**A link needn't outlast a new version.** It holds only the game's number, so a version with a changed tangler can deal it different tangles. That number would still be a replay for anyone who had played it.
 
 ## How a tangle is made
 
