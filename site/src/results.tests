@@ -64,7 +64,7 @@ test "a cord can be reviewed without changing the record, and the next game star
   expect tallies == "1 of 2 | 0 of 2 | 0 of 2 | 0 of 1 | none judged yet"
   tab.click("Round 6: Twins, missed")
   expect text_of(tab, "dialog h2") == "Wrong. B is the knot."
-  expect text_of(tab, "dialog .words p").starts_with("You took curls for a knot.")
+  expect text_of(tab, "dialog .words p").starts_with("Both had curls. One crossing made")
   expect shows_knot(tab, place: 2) and tab.count(css(".ring")) == 2
   wait(10s)
   expect text_of(tab, ".caption") == "No knot | Knot" and tab.is_focused("Close")
@@ -75,6 +75,25 @@ test "a cord can be reviewed without changing the record, and the next game star
   wait(1s)
   expect text_of(tab, ".score") == "0 points" and tab.count(css(".pip.right, [role=timer]")) == 0
   expect points_of(tab, ".whole") != first_cord
+}
+
+test "a mistake is counted under the round's loop, which isn't said to have fooled the player" {
+  set_time_limit(120s)
+  tab = start_game(4242, "Play with no clock")
+  _ = play_through(tab, wrong: [1, 10])
+  tab.click("Round 1: No knot, missed")
+  expect text_of(tab, "dialog h2") == "Wrong. It falls free."
+  expect text_of(tab, "dialog .words p")
+    == "It had curls, but no knot. A curl with nothing through it just flips open."
+  wait(400ms)
+  tab.click("Close")
+
+  tab.click("Round 10: Twins, missed")
+  expect text_of(tab, "dialog h2") == "Wrong. B is the knot."
+  expect text_of(tab, "dialog .words p")
+    == "Both had folds. One crossing made the difference between an overhand knot and none."
+  expect text_of(tab, ".kind").starts_with("curls | folds")
+  expect text_of(tab, ".tally").starts_with("1 of 2 | 1 of 3 | 0 of")
 }
 
 test "a game that's left partway sets no best score" {

@@ -47,14 +47,17 @@ pub fn verdict(puzzle: Puzzle, call: Call) -> Text {
   if puzzle.is_knotted { "{mark} It's a knot." } else { "{mark} It falls free." }
 }
 
+// This says what the cord had, and never what fooled the player, since that can't be known.
 pub fn explanation(puzzle: Puzzle, call: Call) -> Text {
   kind = puzzle.twins.disguise
   knot = knot_name(puzzle.twins.knotted)
-  if is_fooled(puzzle, call) { return "You took {loops_name(kind)} for a knot. {tip(kind)}" }
   if puzzle.is_pair {
-    return "One crossing made the difference between {knot} and none."
+    difference = "One crossing made the difference between {knot} and none."
+    if is_fooled(puzzle, call) { return "Both had {loops_name(kind)}. {difference}" }
+    return difference
   }
 
+  if is_fooled(puzzle, call) { return "It had {loops_name(kind)}, but no knot. {tip(kind)}" }
   if puzzle.is_knotted { return "The {loops_name(kind)} were hiding {knot}." }
   "It was all {loops_name(kind)} and slack, one crossing away from {knot}."
 }

@@ -3,7 +3,7 @@ import ./rounds { deal }
 
 test "the verdict and its explanation fit the answer and the call" {
   dealt = deal(1, 1)
-  fooled = "You took folds for a knot. A fold stays all on top or all beneath, so it slides off."
+  fooled = "It had folds, but no knot. A fold stays all on top or all beneath, so it slides off."
   hidden = "The folds were hiding an overhand knot."
   loose = "It was all folds and slack, one crossing away from an overhand knot."
   twins = "One crossing made the difference between an overhand knot and none."
@@ -14,7 +14,9 @@ test "the verdict and its explanation fit the answer and the call" {
     (false, false, Call.no_knot, "Right! It falls free.", loose),
     (false, false, Call.too_slow, "Too slow. It falls free.", loose),
     (true, true, Call.knot, "Right! A is the knot.", twins),
-    (true, true, Call.no_knot, "Wrong. A is the knot.", fooled),
+    (true, true, Call.no_knot, "Wrong. A is the knot.", "Both had folds. {twins}"),
+    (true, false, Call.knot, "Wrong. B is the knot.", "Both had folds. {twins}"),
+    (true, false, Call.too_slow, "Too slow. B is the knot.", twins),
     (true, false, Call.no_knot, "Right! B is the knot.", twins),
   )
   puzzle = Puzzle { ..dealt, is_knotted, is_pair }
