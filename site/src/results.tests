@@ -38,11 +38,12 @@ test "the results count only the free cords that were taken for knots" {
   expect tab.attribute(css("li:nth-child(2) .bar div"), "style") is some(style)
     and style.contains("50%")
 
-  // The record outlasts a reload, and a worse game doesn't replace the best.
-  tab.reload()
+  // The record outlasts the page, and a worse game doesn't replace the best. This one is no replay,
+  // though it has the same answers.
+  tab.visit("/?game=12754")
   tab.click("Play")
   wait(400ms)
-  _ = play_through(tab, wrong: [1, 2, 3, 4, 5, 6, 7, 8, 9, 10, 11])
+  expect play_through(tab, wrong: [1, 2, 3, 4, 5, 6, 7, 8, 9, 10, 11]) == knots
   expect text_of(tab, ".best") == "240 points. Your best is 1,400."
   expect text_of(tab, ".tally") == "4 of 4 | 3 of 4 | 2 of 4 | 0 of 2 | none judged yet"
 
@@ -112,10 +113,11 @@ test "two tabs add to the same record" {
     and saved.contains(`"seen":2,"mistaken":1`)
 }
 
-// The text that the page saves for a best score of 300 and these counts for curls.
-fn saved_record(seen: Int, mistaken: Int) -> Text {
-  form = `{"best_score":300,"tallies":[["curl",{"seen":SEEN,"mistaken":MISTAKEN}]]}`
-  form.replace("SEEN", "{seen}").replace("MISTAKEN", "{mistaken}")
+// The text that the page saves for a best score of 300, these counts for curls and these games.
+fn saved_record(seen: Int, mistaken: Int, played: Str = "7") -> Text {
+  form =
+    `{"best_score":300,"tallies":[["curl",{"seen":SEEN,"mistaken":MISTAKEN}]],"played":[GAMES]}`
+  form.replace("SEEN", "{seen}").replace("MISTAKEN", "{mistaken}").replace("GAMES", played)
 }
 
 // Opens the page with this already saved, and takes game 3's first cord, a free curl, for a knot.
@@ -131,7 +133,8 @@ fn saved_after_a_miss(before: Str) -> Text? {
 
 test "a saved record that can be true is added to" {
   (seen, mistaken) = each((5, 1), (5, 5), (0, 0))
-  expect saved_after_a_miss(saved_record(seen, mistaken)) == saved_record(seen + 1, mistaken + 1)
+  expect saved_after_a_miss(saved_record(seen, mistaken))
+    == saved_record(seen + 1, mistaken + 1, played: "7,3")
 }
 
 test "a saved record whose counts can't be true is set aside" {
@@ -141,7 +144,7 @@ test "a saved record whose counts can't be true is set aside" {
     saved_record(Int.max_value(), 0),
     `{"tallies":{"curl":{"seen":1,"mistaken":5}}}`,
   )
-  afresh = `{"best_score":0,"tallies":[["curl",{"seen":1,"mistaken":1}]]}`
+  afresh = `{"best_score":0,"tallies":[["curl",{"seen":1,"mistaken":1}]],"played":[3]}`
   expect saved_after_a_miss(before) == afresh
 }
 

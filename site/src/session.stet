@@ -11,7 +11,7 @@ pub var current: Game? = none
 pub var verdicts_seen = 0
 
 pub fn start(number: GameNumber, is_timed: Bool) {
-  @current = Game(number, is_timed)
+  @current = memory.new_game(number, is_timed)
   @verdicts_seen = 0
   deal_ahead()
 }
@@ -33,10 +33,7 @@ pub fn answer(call: Call, seconds_left: u8) {
   var game = @current else return
   if not game.answer(call, seconds_left) { return }
   @current = game
-  memory.note_answer(game.puzzles[game.round].value, call)
-  if game.is_timed and game.answers.size == round_count {
-    memory.note_score(game.score(round_count))
-  }
+  memory.note_answer(game)
 }
 
 pub fn see_verdict() {

@@ -31,6 +31,7 @@ pub fn is_fooled(puzzle: Puzzle, call: Call) -> Bool {
 pub type Game {
   pub readonly number: GameNumber,
   pub readonly is_timed: Bool,
+  pub readonly is_replay: Bool,
   pub readonly puzzles: List<Frozen<Puzzle>>,
   pub readonly answers: List<Answer>,
   pub readonly round: Int,
@@ -42,8 +43,8 @@ pub type Game {
     if is_right(@puzzles[n].value, answer.call) { answer.points >= 100 } else { answer.points == 0 }
   }
 
-pub fn Game.new(number: GameNumber, is_timed: Bool) -> Game {
-  Game { number, is_timed, puzzles: [], answers: [], round: 0 }
+pub fn Game.new(number: GameNumber, is_timed: Bool, is_replay: Bool) -> Game {
+  Game { number, is_timed, is_replay, puzzles: [], answers: [], round: 0 }
 }
 
 pub fn Game.phase(self) -> Phase {
@@ -54,7 +55,7 @@ pub fn Game.phase(self) -> Phase {
 
 pub fn Game.add_puzzle(edit self, take puzzle: Puzzle) {
   require @puzzles.size < round_count
-  claim @answers == old @answers and @round == old @round
+  claim identical(self, Game { ..old self, puzzles: @puzzles })
   claim identical(@puzzles, old @puzzles + [Frozen.of(old puzzle)])
 
   @puzzles.push(Frozen.of(puzzle))
@@ -69,8 +70,9 @@ pub fn Game.answer(edit self, call: Call, seconds_left: u8) -> Bool {
     identical(self, old self)
   }
 
+  claim identical(self, Game { ..old self, answers: @answers })
+
   // A right answer scores 100, and 10 for each whole second left if there's a clock.
-  claim identical(@puzzles, old @puzzles) and @is_timed == old @is_timed
   claim if result and is_right(@puzzles[@round].value, call) {
     @answers[@round].points == 100 + if @is_timed { 10 * seconds_left } else { 0 }
   }

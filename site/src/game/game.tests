@@ -2,7 +2,7 @@ import ./rounds { deal }
 
 fn game_of(knots: [Bool], is_timed: Bool = true) -> Game {
   puzzle = deal(1, 0)
-  var game = Game(1, is_timed)
+  var game = Game(1, is_timed, is_replay: false)
   for is_knotted in knots { game.add_puzzle(Puzzle { ..puzzle, is_knotted }) }
   game
 }

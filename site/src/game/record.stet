@@ -1,8 +1,9 @@
-// What's remembered from game to game: the best score, and which loops the player takes for knots.
+// What's remembered from game to game: the best score, the mistakes made with each kind of loop,
+// and which games have been played.
 import json { Json }
 import ../tangles/loops { Loop }
-import ./game { Call, is_fooled, is_right }
-import ./rounds { Puzzle }
+import ./game { Call, Game, is_fooled, is_right }
+import ./rounds { GameNumber, Puzzle, round_count }
 
 // Of the free cords with one kind of loop that the player has judged, how many were called knots.
 pub data Tally { seen: Int = 0, mistaken: Int = 0 } where 0 <= mistaken <= seen <= most_seen
@@ -10,13 +11,62 @@ pub data Tally { seen: Int = 0, mistaken: Int = 0 } where 0 <= mistaken <= seen 
 // No player gets near this. It only keeps a record that was edited by hand from overflowing.
 const most_seen = 1_000_000
 
-pub data Record { best_score: Int = 0, tallies: Map<Loop, Tally> = Map() }
+// A game has been played once any of its rounds has been answered.
+pub data Record {
+  best_score: Int = 0,
+  tallies: Map<Loop, Tally> = Map(),
+  played: Set<GameNumber> = Set(),
+}
 
 Record is Json
 
 pub fn Record.tally(self, kind: Loop) -> Tally { @tallies.get(kind) else Tally {} }
 
-pub fn Record.count(edit self, kind: Loop, was_fooled: Bool) {
+pub fn Record.new_game(self, number: GameNumber, is_timed: Bool) -> Game {
+  claim result.number == number and result.is_timed == is_timed
+  claim result.is_replay == @played.has(number)
+
+  Game(number, is_timed, is_replay: @played.has(number))
+}
+
+// Notes the answer that has just been given in this game.
+pub fn Record.note_answer(edit self, game: Game) {
+  require game.phase() == :revealing
+  claim every number: GameNumber {
+    @played.has(number) == (number == game.number or old @played.has(number))
+  }
+
+  // Only the last answer of a first play against the clock can raise the best score.
+  spec sets_score = not game.is_replay and game.is_timed and game.answers.size == round_count
+  claim if sets_score { @best_score == max(old @best_score, game.score(round_count)) }
+  claim if not sets_score { @best_score == old @best_score }
+
+  // A first play's answer is counted under its round's loop, if it judged a free cord.
+  spec asked = game.puzzles[game.round].value
+  spec judged = judgment(asked, game.answers[game.round].call)
+  claim every kind: Loop {
+    before = old @tally(kind)
+    if game.is_replay or judged is none or kind != asked.twins.disguise {
+      @tally(kind) == before
+    } else if before.seen < most_seen {
+      @tally(kind).seen == before.seen + 1
+        and @tally(kind).mistaken == before.mistaken + if judged == some(true) { 1 } else { 0 }
+    }
+  }
+
+  @played.add(game.number)
+  if game.is_replay { return }
+  puzzle = game.puzzles[game.round].value
+  if judgment(puzzle, game.answers[game.round].call) is some(was_fooled) {
+    @count(puzzle.twins.disguise, was_fooled)
+  }
+
+  if game.is_timed and game.answers.size == round_count {
+    @best_score = max(@best_score, game.score(round_count))
+  }
+}
+
+fn Record.count(edit self, kind: Loop, was_fooled: Bool) {
   spec before = old @tally(kind)
   claim if before.seen < most_seen {
     @tally(kind).seen == before.seen + 1
@@ -24,7 +74,7 @@ pub fn Record.count(edit self, kind: Loop, was_fooled: Bool) {
   }
 
   claim every other: Loop { other == kind or @tally(other) == old @tally(other) }
-  claim @best_score == old @best_score
+  claim @best_score == old @best_score and identical(@played, old @played)
 
   Tally { seen, mistaken } = @tally(kind)
   if seen == most_seen { return }

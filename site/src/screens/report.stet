@@ -10,7 +10,8 @@ pub view Report(record: Record) {
   action forget() {
     skip if running
 
-    detail = "This clears your best score and your counts for each kind of loop."
+    detail = "This clears your best score and your counts for each kind of loop, and forgets which "
+      + "games you've played."
     if await dialog.confirm(
       "Forget your record?",
       detail: detail,

@@ -71,6 +71,10 @@ pub view Summary(game: Game) {
 fn best_line(game: Game, best: Int) -> Text {
   score = game.score(round_count)
   points = "{score.with_commas()} points"
+  if game.is_replay {
+    return "{points}. A replay doesn't count toward your record."
+  }
+
   if not game.is_timed { return "{points}, with no clock." }
   if score < best { return "{points}. Your best is {best.with_commas()}." }
   if score == best and score > 0 { "{points}. That's your best yet!" } else { "{points}." }

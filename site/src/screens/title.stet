@@ -26,6 +26,11 @@ pub view Title() {
       </p>
       if @challenge is some(number) {
         <p class="note">"This is game {number}. Everyone with this link gets the same cords."</p>
+        if memory.record.played.has(number) {
+          <p class="note">
+            "You've played this game before, so it won't count toward your record."
+          </p>
+        }
       }
       <div class="row">
         <button class="primary" autofocus on.click={start(true)}>"Play"</button>

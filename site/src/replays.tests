@@ -1,0 +1,97 @@
+// Page tests of playing a game again.
+import test_tabs { BrowserTab, css, open_blank_tab, open_tab, wait }
+import ./playing { play_through, start_game, text_of, wait_for_question }
+
+with test_tabs
+
+const slot = "knot-or-no-knot"
+const warning = "You've played this game before, so it won't count toward your record."
+const perfect_replay = "2,400 points. A replay doesn't count toward your record."
+
+fn play_timed(tab: BrowserTab, wrong: [Int]) {
+  tab.click("Play")
+  wait_for_question(tab)
+  _ = play_through(tab, wrong)
+}
+
+fn count_for(tab: BrowserTab, kind: Str) -> Text {
+  row = tab.texts(css(".kind")).find(kind) else panic("the report has no {kind}")
+  tab.texts(css(".tally"))[row]
+}
+
+test "a replay is scored but not counted, until the record is forgotten" {
+  set_time_limit(180s)
+  tab = start_game(4242)
+  _ = play_through(tab, wrong: [1, 2, 10])
+  expect text_of(tab, ".best") == "1,800 points. That's your best yet!"
+  expect (count_for(tab, "folds"), count_for(tab, "curls")) == ("2 of 3", "1 of 2")
+  saved = tab.stored(:local, slot)
+
+  tab.reload()
+  expect tab.is_visible(warning)
+  play_timed(tab, wrong: [])
+  expect text_of(tab, ".best") == perfect_replay
+  expect (count_for(tab, "folds"), count_for(tab, "curls")) == ("2 of 3", "1 of 2")
+  expect tab.stored(:local, slot) == saved
+  expect open_tab("/").is_visible("Your best is 1,800 points.")
+
+  tab.click("Forget my record")
+  expect tab.has_text(css("dialog"), "forgets which games you've played")
+  tab.click("Forget")
+  tab.visit("/?game=4242")
+  expect not tab.is_visible(warning)
+  play_timed(tab, wrong: [])
+  expect text_of(tab, ".best") == "2,400 points. That's your best yet!"
+  expect count_for(tab, "folds") == "0 of 3"
+}
+
+test "one answer with no clock makes a game a replay, but only starting it doesn't" {
+  set_time_limit(120s)
+  tab = start_game(4242)
+  tab.reload()
+  expect not tab.is_visible(warning)
+  tab.click("Play with no clock")
+  wait_for_question(tab)
+  tab.click("Knot")
+
+  tab.reload()
+  expect tab.is_visible(warning)
+  play_timed(tab, wrong: [])
+  expect text_of(tab, ".best") == perfect_replay
+  expect count_for(tab, "curls") == "1 of 1"
+  expect tab.texts(css(".tally"))[1..] == List.filled(4, "none judged yet")
+
+  tab.visit("/?game=4243")
+  expect text_of(tab, ".note") == "This is game 4243. Everyone with this link gets the same cords."
+  expect tab.count(css(".best")) == 0
+}
+
+test "running out of time is an answer" {
+  tab = start_game(4242)
+  wait(11s)
+  tab.reload()
+  expect tab.is_visible(warning)
+}
+
+test "a game that another tab has answered is a replay, even if this one wasn't told" {
+  tab = open_tab("/?game=4242")
+  saved = `{"best_score":0,"tallies":[],"played":[4242]}`
+  is_heard = each(true, false)
+  tab.store(:local, slot, saved, is_heard: is_heard)
+  expect tab.is_visible(warning) == is_heard
+  tab.click("Play")
+  wait_for_question(tab)
+  tab.click("Knot")
+  expect tab.stored(:local, slot) == saved
+}
+
+test "a record from before replays were noted keeps its best and counts, with no games played" {
+  set_time_limit(120s)
+  tab = open_blank_tab()
+  tab.store(:local, slot, `{"best_score":1400,"tallies":[["fold",{"seen":3,"mistaken":2}]]}`)
+  tab.visit("/?game=4242")
+  expect tab.is_visible("Your best is 1,400 points.") and not tab.is_visible(warning)
+  play_timed(tab, wrong: [])
+  expect text_of(tab, ".best") == "2,400 points. That's your best yet!"
+  expect count_for(tab, "folds") == "2 of 6"
+}
