@@ -71,3 +71,14 @@ pub fn play_through(tab: BrowserTab, wrong: [Int]) -> List<Bool> {
   tab.click("See how you did")
   knots
 }
+
+// Plays with the clock as far as this round's question, counting from 1.
+pub fn question_of(number: Int, round: Int) -> BrowserTab {
+  tab = start_game(number)
+  for _ in 1..round {
+    say(tab, true)
+    go_on(tab)
+  }
+
+  tab
+}

@@ -1,7 +1,9 @@
 // Page tests in windows of many sizes.
-import test_tabs { BrowserTab, css, open_tab }
+import test_tabs { BoundingBox, BrowserTab, css, open_tab }
+import ./measuring { dots_in, holds, projection }
 import ./pictures/reading { least_gap }
-import ./playing { go_on, say, shows_knot, start_game, wait_for_question }
+import ./playing { go_on, question_of, say, shows_knot, start_game, wait_for_question }
+import ./shapes/crossings { silhouette }
 
 with test_tabs
 
@@ -36,6 +38,33 @@ test "in any window, a question's gaps are three pixels wide or it's in close-up
 
   // With room to spare, the plug and the earbuds are in the picture too.
   expect gap_pixels(tab) is not none
+}
+
+fn expect_question_in_view(tab: BrowserTab, width: Int, height: Int) {
+  window = BoundingBox { x: 0.0, y: 0.0, width: F64(width), height: F64(height) }
+  expect holds(window, tab.bounding_box(css("main")))
+  parts = tab.bounding_boxes(css("header, .place, h2, .clock, .choice"))
+  for n, part in parts {
+    expect holds(window, part) and not parts[..n].any(other => other.overlaps(part))
+  }
+}
+
+test "a large pair can be read on a small phone" {
+  set_time_limit(120s)
+  tab = question_of(22, 6)
+  for (width, height) in [(375, 553), (320, 568), (568, 320)] {
+    tab.resize(width, height)
+    expect_question_in_view(tab, width, height)
+    for place in 1..=2 {
+      (drawn, dots) = (projection(tab, place), dots_in(tab, place))
+      expect drawn.gap_pixels() >= 2.0
+      mat = tab.bounding_box(css(".place:nth-child({place})"))
+      passes = silhouette(dots).places.map(along => along.round().to_int_clamped())
+      expect dots[passes[0]..=passes[passes.size - 1]].all(
+        dot => holds(mat, drawn.around(dot, 12.0))
+      )
+    }
+  }
 }
 
 test "the first screen shows the whole pair of earphones, even on a phone" {
