@@ -5,7 +5,8 @@ import ./playing { points_of }
 import ./shapes/point { Point, point }
 
 // How a picture's units become the window's pixels. A picture that's turned has its left end down.
-pub data Projection { middle: Point, on_screen: Point, scale: F64, is_turned: Bool }
+// `room` is the picture's size in pixels, along the cord and across it.
+pub data Projection { middle: Point, on_screen: Point, room: Point, scale: F64, is_turned: Bool }
 
 pub fn projection(tab: BrowserTab, place: Int) -> Projection {
   picture = css(".place:nth-child({place}) svg")
@@ -20,6 +21,7 @@ pub fn projection(tab: BrowserTab, place: Int) -> Projection {
   Projection {
     middle: point(x + width / 2.0, y + height / 2.0),
     on_screen: point(box.x + box.width / 2.0, box.y + box.height / 2.0),
+    room: point(along, across),
     scale: min(along / width, across / height),
     is_turned,
   }

@@ -67,6 +67,30 @@ test "a large pair can be read on a small phone" {
   }
 }
 
+// The smallest windows, and those on each side of where the styles change.
+const widths: List<Int> = [320, 375, 554, 568, 735, 736, 1088]
+const heights: List<Int> = [320, 375, 376, 415, 511, 512, 553, 568, 640, 735, 736, 880]
+
+fn is_supported(width: Int, height: Int) -> Bool {
+  width >= 320 and height >= 568 or width >= 375 and height >= 553 or width >= 568 and height >= 320
+}
+
+test "in any window, a question is in view, and the largest tangle would have two-pixel gaps" {
+  set_time_limit(240s)
+  tab = question_of(3, each(1, 6))
+  for width in widths {
+    for height in heights {
+      if not is_supported(width, height) { continue }
+      tab.resize(width, height)
+      expect_question_in_view(tab, width, height)
+
+      // It's proved that no close-up is larger than this.
+      room = projection(tab, 1).room
+      expect least_gap * min(room.x / 785.0, room.y / 657.0) >= 2.0
+    }
+  }
+}
+
 test "the first screen shows the whole pair of earphones, even on a phone" {
   tab = open_tab("/")
   tab.resize(360, 640)

@@ -16,11 +16,18 @@ pub fn wide_view(reach: F64) -> View {
 
 // All of the cord from its first crossing to its last. The rest can't change the answer.
 pub fn close_up(beads: [Point]) -> View {
+  // The styles leave room for a close-up of this size, so that any question can be read.
+  claim if beads.all(lies_on_table) and not silhouette(beads).places.is_empty() {
+    result.size.x <= 785.0 and result.size.y <= 657.0
+  }
+
   places = silhouette(beads).places
   (some(first), some(last)) = (places.first(), places.last()) else return whole_table
   tangled = beads[first.floor().to_int_clamped()..=last.ceil().to_int_clamped()]
   var low = tangled[0], high = tangled[0]
   for bead in tangled {
+    invariant if beads.all(lies_on_table) { lies_on_table(low) and lies_on_table(high) }
+
     low = point(min(low.x, bead.x), min(low.y, bead.y))
     high = point(max(high.x, bead.x), max(high.y, bead.y))
   }
@@ -28,6 +35,9 @@ pub fn close_up(beads: [Point]) -> View {
   margin = point(close_up_margin, close_up_margin)
   View { corner: low.minus(margin), size: high.minus(low).plus(margin.times(2.0)) }
 }
+
+// The check on every deal keeps each bead between the two ends within these lines.
+spec fn lies_on_table(bead: Point) -> Bool { 110.0 <= bead.x <= 850.0 and 14.0 <= bead.y <= 626.0 }
 
 pub fn View.toward(self, other: View, share: F64) -> View {
   View { corner: @corner.toward(other.corner, share), size: @size.toward(other.size, share) }

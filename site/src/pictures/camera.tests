@@ -1,4 +1,4 @@
-import ../game/rounds { deal }
+import ../game/rounds { GameNumber, Round, deal }
 import ../shapes/crossings { crossings, silhouette }
 
 test "a close-up is narrower than the table, and has room round every crossing" {
@@ -9,6 +9,12 @@ test "a close-up is narrower than the table, and has room round every crossing" 
     inside = met.spot.minus(near.corner)
     expect 20.0 < inside.x < near.size.x - 20.0 and 20.0 < inside.y < near.size.y - 20.0
   }
+}
+
+test "in any game, a close-up fits the room that's left for it" (number: GameNumber, round: Round) {
+  set_time_limit(120s)
+  near = close_up(deal(number, round).cord().shape())
+  expect near.size.x <= 785.0 and near.size.y <= 657.0
 }
 
 fn expect_whole_tangle_in_view(beads: [Point]) {
