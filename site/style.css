@@ -47,7 +47,14 @@ button:not(.primary, .choice, .plain, .link) { border-color: transparent; backgr
 }
 
 @media (height < 32rem) and (orientation: landscape) {
-  main { gap: 0.4rem; padding-block: 0.4rem }
-  .round { grid-template-rows: minmax(0, 1fr) 6.25rem; gap: 0.4rem }
+  main { padding-block: 0.4rem }
+  .round { grid-template-rows: minmax(0, 1fr) 6.25rem }
   .panel h2 { font-size: 1.1rem }
+}
+
+/* In a short window, the frame gives what it can to the mat. */
+@media (height < 32rem), (height < 46rem) and (orientation: portrait) {
+  main:has(> header) { gap: 0.25rem; padding: 0.25rem 0.5rem }
+  main > header { line-height: 1.5rem; height: 1.5rem }
+  .round { gap: 0.25rem }
 }

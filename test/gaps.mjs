@@ -12,6 +12,8 @@ const sittings = [
   { game: 66_576, width: 800, height: 380, deviceScaleFactor: 2 },
   // A small window on a desktop's screen has the fewest pixels for a gap.
   { game: 3, width: 740, height: 520, deviceScaleFactor: 1 },
+  // In round 6, the pair is almost as tall as the table.
+  { game: 22, width: 375, height: 553, deviceScaleFactor: 2 },
 ];
 
 // Lengths are in the picture's units, in which the cord is 12 wide and a gap should be 6. Pixels

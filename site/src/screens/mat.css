@@ -1,4 +1,4 @@
-.mat { display: grid; grid-auto-flow: column; grid-auto-columns: 1fr; gap: 0.6rem; min-height: 0 }
+.mat { display: grid; grid-auto-flow: column; grid-auto-columns: 1fr; gap: min(0.6rem, 1.2dvh); min-height: 0 }
 
 .place {
   position: relative;
@@ -9,6 +9,10 @@
 }
 
 .picture { position: absolute; inset: 0.25rem }
+
+@container (height < 15rem) {
+  .picture { inset: 0 }
+}
 
 /* In a tall space the cord hangs from its earbuds, so that it can be drawn larger. */
 @container (orientation: portrait) {

@@ -31,3 +31,25 @@
   .question { grid-template-columns: 1fr 1fr }
   .prompt { grid-column: 1 / -1; padding: 0 }
 }
+
+/*
+ * For two-pixel gaps, the largest close-up needs 262 by 219 pixels. In these windows it wouldn't get
+ * them in the frame that's shared with the reveal, so the question's panel gives way. The mat stops
+ * growing before a place would be tall enough to turn its cord on end.
+ */
+@media (height < 43rem) and (orientation: portrait) {
+  .round.pair { grid-template-rows: minmax(0, 32rem) minmax(4.25rem, 1fr) }
+  .pair .question { grid-template-rows: auto minmax(0, 4.25rem); gap: 0.25rem 0.5rem }
+  .pair .prompt { grid-template-columns: auto minmax(0, 1fr); gap: 0.5rem; line-height: 1.25rem }
+  .pair .prompt h2 { font-size: 0.8rem; line-height: inherit; white-space: nowrap }
+  .pair .clock { gap: 0 }
+  .pair .choice { height: 100%; min-height: 0; font-size: 1.2rem }
+}
+
+@media (height < 23rem) and (orientation: landscape) {
+  .round { grid-template-rows: minmax(0, 16rem) minmax(2.75rem, 1fr) }
+  .question { grid-template-columns: 1fr repeat(2, 8.5rem); gap: 0.5rem }
+  .prompt { gap: 0; padding: 0 }
+  .prompt h2 { font-size: 0.9rem; white-space: nowrap }
+  .choice { height: 2.75rem; gap: 0.5rem; padding: 0; font-size: 1.1rem }
+}

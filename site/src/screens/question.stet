@@ -27,7 +27,7 @@ pub view Question(puzzle: Puzzle, seconds: Int?, on.answer: (Call, u8)) {
     answer(:too_slow)
   }
 
-  <section class="round" aria-label="Question" tabindex="-1" autofocus>
+  <section class="round" class.pair={puzzle.is_pair} aria-label="Question" tabindex="-1" autofocus>
     <Mat puzzle={puzzle}/>
     <div class="panel question">
       <div class="prompt">
