@@ -7,7 +7,7 @@ import { withTab } from "./browser/chromium.mjs";
 const windows = [[320, 568], [375, 553], [390, 844], [554, 553], [568, 320], [667, 375], [1280, 800]];
 
 // For a longer search, name other games, as in `node test/covering.mjs 1 2 3`.
-const games = process.argv.length > 2 ? process.argv.slice(2) : [38];
+const games = process.argv.length > 2 ? process.argv.slice(2) : [4242];
 
 // This runs in the page. It returns the first fault that it finds, or nothing.
 async function drag(stride) {
@@ -117,6 +117,12 @@ await withTab(process.env.SITE, async (tab) => {
       await tab.click(".exit");
     }
 
-    await tab.waitFor(".summary");
+    // The results have a smaller reveal, in a dialog.
+    for (const round of [5, 10]) {
+      await tab.click(`.tile:nth-child(${round})`);
+      await tab.waitFor(".reveal");
+      await dragInEachWindow(tab, `game ${game}, the review of round ${round}`);
+      await tab.click(".exit");
+    }
   }
 });

@@ -1,5 +1,5 @@
 // Page tests of what lies over a cord once it's answered.
-import test_tabs { BrowserTab, css, wait }
+import test_tabs { BrowserTab, css }
 import ./measuring { dots_in, holds, projection }
 import ./playing { number_in, question_of, say, text_of }
 import ./shapes/crossings { crossings }
@@ -35,7 +35,7 @@ test "with the slider at the start, the caption can be read and hides no crossin
   )
   tab = question_of(number, round)
   say(tab, true)
-  wait(400ms)
+  tab.click("Skip")
   tab.type("How far it's pulled", "0")
   for (width, height) in windows {
     tab.resize(width, height)

@@ -40,6 +40,29 @@ test "in any window, a question's gaps are three pixels wide or it's in close-up
   expect gap_pixels(tab) is not none
 }
 
+test "leaving room for the caption costs no window its three pixels" {
+  set_time_limit(120s)
+  (round, windows) = each<(Int, List<(Int, Int)>)>(
+    (1, [(352, 784), (736, 544), (1280, 544), (360, 700), (900, 500)]),
+    (6, [(736, 720), (736, 880), (1088, 544), (430, 932), (900, 500)]),
+  )
+  tab = question_of(22, round)
+  for (width, height) in windows {
+    tab.resize(width, height)
+    expect projection(tab, 1).gap_pixels() >= least_gap_pixels
+  }
+}
+
+test "where there's room, the cord doesn't move when it's answered" {
+  set_time_limit(120s)
+  tab = start_game(3)
+  (width, height) = each((375, 667), (390, 844), (1280, 800))
+  tab.resize(width, height)
+  asked = projection(tab, 1)
+  tab.click("Knot")
+  expect tab.is_visible("4 crossings") and projection(tab, 1) == asked
+}
+
 fn expect_question_in_view(tab: BrowserTab, width: Int, height: Int) {
   window = BoundingBox { x: 0.0, y: 0.0, width: F64(width), height: F64(height) }
   expect holds(window, tab.bounding_box(css("main")))

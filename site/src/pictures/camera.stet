@@ -39,6 +39,14 @@ pub fn close_up(beads: [Point]) -> View {
 // The check on every deal keeps each bead between the two ends within these lines.
 spec fn lies_on_table(bead: Point) -> Bool { 110.0 <= bead.x <= 850.0 and 14.0 <= bead.y <= 626.0 }
 
+// Draws back just far enough to see this far each way from a spot.
+pub fn View.holding(self, spot: Point, reach: F64) -> View {
+  far = @corner.plus(@size)
+  low = point(min(@corner.x, spot.x - reach), min(@corner.y, spot.y - reach))
+  high = point(max(far.x, spot.x + reach), max(far.y, spot.y + reach))
+  View { corner: low, size: high.minus(low) }
+}
+
 pub fn View.toward(self, other: View, share: F64) -> View {
   View { corner: @corner.toward(other.corner, share), size: @size.toward(other.size, share) }
 }

@@ -1,4 +1,5 @@
 // The picture of a pair of earphones, at one moment of being pulled.
+import ../shapes/crossings { crossings }
 import ../shapes/point { Point }
 import ../shapes/readable { cord_width }
 import ./camera { View, whole_table, wide_view }
@@ -8,11 +9,23 @@ import ./scene { Scene }
 // How far each end has gone by the time that the cord is taut. The view draws back to follow them.
 const pull_distance = 80.0
 
+// A crossing's gaps, and the ring's line, end this far from its middle.
+const crossing_reach = 20.0
+const ring_reach = 34.0
+
+// Whatever is outside the shot may be cut off or under a caption, so it keeps every crossing and
+// the ring inside.
+fn shot_of(scene: Scene, ring: Point?, first_shot: View) -> View {
+  var shot = first_shot.toward(wide_view(pull_distance), scene.progress)
+  for met in crossings(scene.beads) { shot = shot.holding(met.spot, crossing_reach) }
+  if ring is some(spot) { shot.holding(spot, ring_reach) } else { shot }
+}
+
 // `ring` marks a spot. The picture starts on `first_shot`, and draws back as the cord is pulled.
 pub view Earphones(scene: Scene, label: Str, ring: Point? = none, first_shot: View = whole_table) {
   live lines = drawing(scene)
   live reach = pull_distance * scene.progress
-  live shot = first_shot.toward(wide_view(pull_distance), scene.progress)
+  live shot = shot_of(scene, ring, first_shot)
 
   <svg
     class="earphones"

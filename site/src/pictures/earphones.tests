@@ -1,3 +1,7 @@
+import ../game/rounds { GameNumber, Round, deal }
+import ./camera { close_up }
+import ./scene { scene }
+
 // A page test can't see colors, so this reads them from the style sheets. It's the quick check, and
 // test/gaps.mjs looks at the real pixels.
 const page_styles: [u8] = embed "../../style.css"
@@ -25,4 +29,30 @@ fn brightness(hex: Str) -> F64 {
 test "the edge that cuts a gap is far darker than the cord" {
   contrast = (stroke_luminance("wire") + 0.05) / (stroke_luminance("edge") + 0.05)
   expect contrast >= 7.0
+}
+
+fn expect_in_shot(shot: View, spot: Point, reach: F64) {
+  inside = spot.minus(shot.corner)
+  room = min(min(inside.x, shot.size.x - inside.x), min(inside.y, shot.size.y - inside.y))
+  expect room >= reach - 1e-9
+}
+
+test "in any game, every crossing and the ring are in the shot all through the pull" (
+  number: GameNumber,
+  round: Round,
+) {
+  set_time_limit(120s)
+  puzzle = deal(number, round)
+  for cord in [puzzle.cord(), puzzle.twin()] {
+    near = close_up(cord.shape())
+    for undone in 0..=cord.last_frame() by 3 {
+      (shown, ring) = (scene(cord, undone), puzzle.twins.switched_spot(undone))
+      shot = shot_of(shown, ring, near)
+      for met in crossings(shown.beads) { expect_in_shot(shot, met.spot, 20.0) }
+      if ring is some(spot) { expect_in_shot(shot, spot, 34.0) }
+    }
+
+    // A question's shot is no wider than its close-up, which is what the styles leave room for.
+    expect shot_of(scene(cord, 0), none, near).size.distance(near.size) < 1e-9
+  }
 }

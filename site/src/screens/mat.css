@@ -4,44 +4,68 @@
   position: relative;
   container-type: size;
   overflow: hidden;
-  border-radius: 1.25rem;
+  border-radius: min(1.25rem, 3vmin);
   background: radial-gradient(circle at 50% 45%, #20607a, var(--mat) 75%);
-}
-
-.picture { position: absolute; inset: 0.25rem }
-
-@container (height < 15rem) {
-  .picture { inset: 0 }
-}
-
-/* In a tall space the cord hangs from its earbuds, so that it can be drawn larger. */
-@container (orientation: portrait) {
-  .picture {
-    inset: 50% auto auto 50%;
-    width: 98cqh;
-    height: 98cqw;
-    translate: -50% -50%;
-    rotate: -90deg;
-  }
 }
 
 @media (orientation: portrait) {
   .mat { grid-auto-flow: row; grid-auto-rows: 1fr }
 }
 
-.name, .caption { position: absolute; z-index: 1; border-radius: 2rem; white-space: nowrap }
-.name { inset: 0.75rem auto auto 0.75rem; padding: 0.35rem 0.85rem; background: var(--table); font-size: 1.1rem }
-.caption { inset: auto auto 0.6rem 0.75rem; padding: 0.15rem 0.7rem; background: var(--cord-edge); color: var(--faint) }
+/* The name and the caption have a strip along the top, and every crossing is in the picture below. */
+.labels, .picture { --strip: 2.75rem }
+.labels { display: flex; align-items: center; gap: 0.4rem; height: var(--strip); padding: 0.25rem 0.6rem 0 }
+.name, .caption { border-radius: 1rem; line-height: 1.1 }
+.name { padding: 0.4rem 0.85rem; background: var(--table); font-size: 1.1rem; white-space: nowrap }
+.caption { padding: 0.1rem 0.7rem; background: var(--cord-edge); color: var(--faint) }
 
-/* While the question is open, a cord that reaches the corner lies over its name. */
-.place:not(:has(.caption)) .name { z-index: auto }
+/* They lie over a tail that strays into the strip. While the question is open, they lie under all. */
+.pulled .labels > * { z-index: 1 }
 
-@container (width < 26rem) {
-  .name { inset: 0.4rem auto auto 0.4rem; padding: 0.1rem 0.6rem; font-size: 0.95rem }
-  .caption { inset: auto auto 0.3rem 0.4rem; font-size: 0.8rem }
+/*
+ * A question leaves the strip clear too, so that the cord stays still when it's answered. But it
+ * first takes the height that any tangle `--needs` for three-pixel gaps.
+ */
+.picture {
+  --rim: 0.25rem;
+  --needs: 330px;
+  --room: calc(100cqh - 2 * var(--rim));
+  --drop: clamp(0px, var(--room) - var(--needs), var(--strip));
+  position: absolute;
+  inset: calc(var(--rim) + var(--drop)) var(--rim) var(--rim);
 }
 
+.pulled .picture { --drop: var(--strip) }
+
+@container (width < 26rem) or (height < 18rem) {
+  .labels, .picture { --strip: 2rem }
+  .labels { padding: 0.15rem 0.3rem 0 }
+  .name { padding: 0.2rem 0.5rem; font-size: 0.9rem }
+  .caption { padding: 0 0.5rem; border-radius: 0.5rem; font-size: 0.8rem }
+}
+
+@container (height < 15rem) {
+  .picture { --rim: 0px }
+}
+
+/* In a tall space the cord hangs from its earbuds, so that it can be drawn larger. */
+@container (orientation: portrait) {
+  .picture {
+    --needs: 501px;
+    --room: 98cqh;
+    inset: calc(50% + var(--drop) / 2) auto auto 50%;
+    width: calc(var(--room) - var(--drop));
+    height: 98cqw;
+    translate: -50% -50%;
+    rotate: -90deg;
+  }
+
+  .close-up .picture { --needs: 394px }
+}
+
+/* A taut knot is small and in the middle, so the stamp can leave the strip if there's room. */
 .taut .caption {
+  position: absolute;
   inset: auto auto 14% 50%;
   padding: 0.15em 0.8em;
   border-radius: 0.5em;
@@ -49,6 +73,8 @@
   color: var(--table);
   font-size: clamp(1.2rem, 7cqmin, 2.4rem);
   font-weight: 800;
+  line-height: 1.5;
+  white-space: nowrap;
   translate: -50%;
   rotate: -3deg;
 }
@@ -57,6 +83,10 @@
 
 @container (orientation: portrait) {
   .taut .caption { inset: 22% auto auto 76% }
+}
+
+@container (height < 15rem) {
+  .taut .caption { inset: 0.3rem auto auto max(50%, 10rem); line-height: 1.1 }
 }
 
 @media (prefers-reduced-motion: no-preference) {

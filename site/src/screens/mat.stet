@@ -73,10 +73,15 @@ view Place(cord: Cord, name: Str, undone: Int?, ring: Point?, is_close_up: Bool)
 
   <div
     class="place"
+    class.close-up={is_close_up}
+    class.pulled={undone is not none}
     class.taut={@shown.ending is not none}
     class.knotted={@shown.ending is some(:knot)}
   >
-    if name != "" { <b class="name">{name}</b> }
+    <div class="labels">
+      if name != "" { <b class="name">{name}</b> }
+      if undone is some(frames) { <p class="caption">{caption(cord, frames)}</p> }
+    </div>
     <div class="picture">
       <Earphones
         scene={@shown}
@@ -85,6 +90,5 @@ view Place(cord: Cord, name: Str, undone: Int?, ring: Point?, is_close_up: Bool)
         first_shot={@first_shot}
       />
     </div>
-    if undone is some(frames) { <p class="caption">{caption(cord, frames)}</p> }
   </div>
 }
