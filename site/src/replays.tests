@@ -95,3 +95,12 @@ test "a record from before replays were noted keeps its best and counts, with no
   expect text_of(tab, ".best") == "2,400 points. That's your best yet!"
   expect count_for(tab, "folds") == "2 of 6"
 }
+
+test "the first screen has room for the warning in a short window" {
+  set_time_limit(120s)
+  tab = open_tab("/?game=4242")
+  tab.resize(1100, 600)
+  tab.store(:local, slot, `{"best_score":1800,"played":[4242]}`)
+  expect tab.is_visible(warning) and tab.bounding_box(css("h1")).y >= 0.0
+  expect not tab.bounding_box(css(".best")).overlaps(tab.bounding_box(css(".hints")))
+}

@@ -1,7 +1,7 @@
 .title {
   grid-row: 1 / -1;
   display: grid;
-  grid-template: minmax(20rem, 36rem) auto / minmax(0, 25rem) minmax(0, 1fr);
+  grid-template: minmax(min-content, 36rem) auto / minmax(0, 25rem) minmax(0, 1fr);
   align-content: safe center;
   gap: 2rem 3rem;
 }
