@@ -13,7 +13,7 @@ A tangled pair of earphones lies on a mat. You have a few seconds to say whether
 It's written in Stet, whose pages are experimental. It has only been tried in Chromium, and it can't be played without seeing the picture.
 
     stet run --watch    # serves it at http://127.0.0.1:8080
-    stet test           # with --scripts, also test/gaps.mjs, which needs node and Chromium
+    stet test           # with --scripts, also test/*.mjs, which need node and Chromium
     stet prove
     stet release        # writes the site to site/dist
 
@@ -23,7 +23,7 @@ It's written in Stet, whose pages are experimental. It has only been tried in Ch
 - "Forget my record" also forgets which games were played. A record from before replays were noted has no games played.
 - A game is settled as a replay or not when it starts. So two tabs that both start it before either answers will both count.
 - A game that was left partway is a replay from then on, and so is a random game that happens to have a played one's number.
-- Only this browser's record is asked, so the first play of a friend's link counts. A best score that's edited by hand is believed, however large.
+- Only this browser's record is asked, so the first play of a friend's link counts, and so does a game whose earlier answers couldn't be saved. A best score that's edited by hand is believed, however large.
 
 **The page doesn't say what fooled you.** A mistake is counted under its round's kind of loop, but a count can't say which loop fooled the player. Every free cord also holds its twin's knot with one crossing switched, which can look like a fold or a slip loop, and the twins of a pair have the same loops. So a reveal only says which loops the cord had.
 
@@ -51,8 +51,18 @@ A proof here is about calls that return, and none says what a view draws. The pr
 - Proved: in the record, each crossing has just two strands, one over and one under.
 - Checked on every deal: crossings are at least four cord widths apart and no shallower than 40 degrees, strands that don't cross keep two and a half widths apart, and no loop lies round an end. It's proved that the check holds every question to those numbers, measured at the beads that make up its shape. While a cord is being pulled, its strands do slide together.
 - Proved: a question's scene asks for a gap of half a cord width on each side of the upper strand, and no scene for less than half of that.
-- Only tested: that the smoother line that's drawn keeps the same angle and distance between crossings, and that the gap really shows. test/gaps.mjs plays the built site from screenshots, on four sizes of screen, and fails if a gap is faint or narrow, or if anything covers the tangle.
-- Only tested: in a window where the whole table would have gaps under three pixels, a question is a close-up of its tangle. On a small phone, a large tangle's gaps can still be under two.
+- Only tested: that the smoother line that's drawn keeps the same angle and distance between crossings, and that the gap really shows. test/gaps.mjs plays the built site from screenshots, on five sizes of screen, and fails if a gap is faint or narrow, or if anything covers the tangle.
+
+**A question's gaps are at least two pixels wide, in a window of 320 by 568, 375 by 553, 568 by 320 or larger.**
+- Proved: the close-up of a tangle that lies on the table is at most 785 by 657, where a gap is 6. That the cord's two ends lie on the table is only tested.
+- Only tested: that windows of those sizes, and those on each side of where the styles change, have room for a close-up that large, with the clock and the buttons in view. The sizes assume the browser's usual 16-pixel font.
+- Only tested: in a window where the whole table would have gaps under three pixels, a question is a close-up of its tangle.
+- The rule is for questions. On a small phone the reveal's words and controls take back some of the mat, so its gaps can be narrower.
+
+**No caption or name covers a crossing or the ring, before or during the pull.**
+- They have a strip along the top of the mat, and the picture below it holds every crossing and the whole ring. Only the final stamp leaves the strip, to lie beside the taut cord.
+- A question that needs the strip's height for its gaps takes it, and then its name lies under the cord. So on a small mat the cord shifts when it's answered. Otherwise it stays still, but for drawing back a little if the ring needs the room.
+- Only tested: all of this. test/covering.mjs drags the slider through every reveal of a game, in seven windows. The ring itself can pass over another crossing as the strands slide together.
 
 **Knotted and unknotted puzzles are matched in crossing count, and nothing else gives the answer away.**
 - Checked on every deal: twins have the very same shape, differ at exactly one crossing, and have the number of crossings that's set for their round. It's proved that no puzzle is dealt without passing these checks.
@@ -64,7 +74,8 @@ A proof here is about calls that return, and none says what a view draws. The pr
 
 **The score is fair.**
 - Proved: a round is answered once and can't be skipped. A right answer scores 100, and 10 for each second that the clock reports. Any other scores nothing, and isn't counted as right.
-- Proved: an answer is counted for or against a loop just when it judged a free cord in time, and against it just when it was wrong. Counting it changes nothing else in the record.
+- Proved: in a first play, an answer is counted for or against its round's loop just when it judged a free cord in time, and against it just when it was wrong. No other loop's count changes. Only the last answer of a timed first play changes the best score, to the higher of the two.
+- Proved: noting any answer marks its game as played, and no other. A new game is a replay just when it's marked, and stays so. Noting a replay's answer changes neither the best score nor any count. That the page notes each answer once, and starts each game from the newest saved record, is only tested.
 - Proved: loops are ranked by the whole percentage of times that they fooled you, and the one that's named as your weakness has the highest.
 - Checked on every deal: on the knotted twin, a round's loops don't add up to a twist, a fold or a slip loop that isn't its kind, as two curls can to a twist. It's proved that no puzzle is dealt without this check. The free twin's switched crossing can still make one.
 - Checked as a saved record is read: one whose counts can't be true is set aside. Its best score is taken on trust.
