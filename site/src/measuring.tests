@@ -42,6 +42,8 @@ pub fn dots_in(tab: BrowserTab, place: Int) -> List<Point> {
 }
 
 pub fn holds(outer: BoundingBox, inner: BoundingBox) -> Bool {
-  outer.x <= inner.x and inner.x + inner.width <= outer.x + outer.width
-    and outer.y <= inner.y and inner.y + inner.height <= outer.y + outer.height
+  outer.x <= inner.x
+    and inner.x + inner.width <= outer.x + outer.width
+    and outer.y <= inner.y
+    and inner.y + inner.height <= outer.y + outer.height
 }
