@@ -8,6 +8,7 @@ A tangled pair of earphones lies on a mat. You have a few seconds to say whether
 - A question or a reveal ignores presses for its first 350 ms, since those were meant for the screen before.
 - A right answer scores 100, and 10 for each whole second left. You can also play with no clock, which sets no best score. The clock stops while the tab is hidden.
 - The results show how often you took a free cord for a knot, by its round's kind of loop: curls, twists, folds, coils or slip loops. Only free cords that you answered in time count. The counts, your best score and which games you've played are kept in your browser.
+- "Practice" works at one kind of loop, through five levels, and lets you lift loops off a cord with L.
 - "Challenge a friend" copies a link that deals the same cords. Reloading leaves the game that you're in.
 
 It's written in Stet, whose pages are experimental. It has only been tried in Chromium, and it can't be played without seeing the picture.
@@ -28,6 +29,26 @@ It's written in Stet, whose pages are experimental. It has only been tried in Ch
 **The page doesn't say what fooled you.** A mistake is counted under its round's kind of loop, but a count can't say which loop fooled the player. Every free cord also holds its twin's knot with one crossing switched, which can look like a fold or a slip loop, and the twins of a pair have the same loops. So a reveal only says which loops the cord had.
 
 **A link needn't outlast a new version.** It holds only the game's number, so a version with a changed tangler can deal it different tangles. That number would still be a replay for anyone who had played it.
+
+## Practice
+
+"Practice" on the first screen opens the report of loops. There and in the results, each kind has its level and a button. Practice deals new random cords of that kind, with no clock, points or last round. Level 5 deals pairs, and the others single cords, with this many crossings:
+
+| Level | Curls | Twists | Folds | Coils | Slip loops |
+|-|-|-|-|-|-|
+| 1 | 4 | 5 | 5 | 6 | 7 |
+| 2 | 5 | 6 | 6 | 7 | 8 |
+| 3 | 6 | 7 | 8 | 9 | 9 |
+| 4 | 7 | 8 | 10 | 10 | 11 |
+| 5 | 8 | 8 | 12 | 12 | 12 |
+
+**Levels.** A run of three right answers goes up a level, or at level 5 masters the kind. A wrong answer goes down one, never below 1. Either starts the run again. Mastery stays marked. The top of the page changes only with the verdict.
+
+**Lifting.** While a question is open, "Lift a loop" or L pulls out the loop that was made last, on both twins of a pair, until only the bare knot or its lookalike is left. A press during a lift is ignored. Once a lift has begun, a right answer leaves the level and the run alone, and a wrong one counts as usual. The pull goes on from where the lifting got to. Games have no lifting.
+
+**Leaving and saving.** "Stop practicing" goes back to the report that practice was started from, which may be a game's results. An unanswered cord counts neither way. Levels and mastery are saved with each answer that counts, before its verdict. Runs aren't saved. "Forget my record" clears levels and mastery too.
+- Between two tabs, the level saved last stands. A tab keeps to the level at its top, and each answer that counts there saves that kind's level, even if it hasn't changed. So the saved level can jump to that tab's, even after the record was forgotten in another.
+- Such an answer leaves the other kinds alone, and neither takes a mastery away nor brings a forgotten one back.
 
 ## How a tangle is made
 
