@@ -37,6 +37,8 @@ button { touch-action: manipulation }
 button.primary { background: var(--gold); color: var(--table); font-weight: 800 }
 button:not(.primary, .choice, .plain, .link) { border-color: transparent; background: var(--raised) }
 
+.waiting { place-self: center; color: var(--faint) }
+
 /* A question and its reveal share this frame, so that the cord stays still from one to the other. */
 .round { display: grid; grid-template: minmax(0, 1fr) 7.5rem / minmax(0, 1fr); gap: 0.75rem; outline: none }
 .panel { display: grid; align-items: center; align-content: center; gap: 0.75rem }

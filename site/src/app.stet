@@ -1,11 +1,25 @@
 import widgets/dialog
+import ./practice_session
 import ./screens/play { Play }
+import ./screens/practice_menu { PracticeMenu }
+import ./screens/practicing { Practicing }
 import ./screens/title { Title }
 import ./session
 
 view Page() {
+  var shows_menu = false
+
+  // Practice lies over the report that it was started from, so stopping goes back there.
   <main class="dark">
-    if session.current is some(game) { <Play game={game}/> } else { <Title/> }
+    if practice_session.current is some(practice) {
+      <Practicing practice={practice}/>
+    } else if session.current is some(game) {
+      <Play game={game}/>
+    } else if @shows_menu {
+      <PracticeMenu on.back={@shows_menu = false}/>
+    } else {
+      <Title on.practice={@shows_menu = true}/>
+    }
     <dialog.ConfirmDialog/>
   </main>
 }

@@ -1,12 +1,17 @@
-// The player's record, which is kept in this browser.
+// The player's record and levels, which are kept in this browser.
 import storage
 import ./game/game { Game }
+import ./game/levels { Level, Levels, Outcome }
+import ./game/practice { Practice }
 import ./game/record { Record }
 import ./game/rounds { GameNumber }
+import ./tangles/loops { Loop }
 
 live saved = storage.slot("knot-or-no-knot", Record {})
+live saved_levels = storage.slot("knot-or-no-knot-levels", Levels {})
 
 pub live record = @saved.value
+pub live levels = @saved_levels.value
 
 pub fn new_game(number: GameNumber, is_timed: Bool) -> Game {
   // Another tab may have played this game without this one having heard.
@@ -16,4 +21,17 @@ pub fn new_game(number: GameNumber, is_timed: Bool) -> Game {
 
 pub fn note_answer(game: Game) { @saved.change(it => it.note_answer(game)) }
 
-pub fn forget() { @saved.set(Record {}) }
+pub fn new_practice(kind: Loop) -> Practice {
+  @saved_levels.read_again()
+  Practice(kind, @saved_levels.value.standing(kind).level)
+}
+
+// Returns whether this answer first mastered the kind.
+pub fn note_level(kind: Loop, level: Level, outcome: Outcome) -> Bool {
+  @saved_levels.change(it => it.note(kind, level, outcome))
+}
+
+pub fn forget() {
+  @saved.set(Record {})
+  @saved_levels.set(Levels {})
+}

@@ -1,6 +1,8 @@
 // Helpers for the page tests, which play by looking at the drawing.
-import test_tabs { BrowserTab, becomes_true, css, open_tab, wait }
+import test_tabs { BrowserTab, becomes_true, css, open_blank_tab, open_tab, wait }
+import ./game/words { loops_name }
 import ./pictures/reading { looks_knotted }
+import ./tangles/loops { Loop }
 
 pub fn start_game(number: Int, button: Str = "Play") -> BrowserTab {
   tab = open_tab("/?game={number}")
@@ -81,4 +83,50 @@ pub fn question_of(number: Int, round: Int) -> BrowserTab {
   }
 
   tab
+}
+
+// Opens the report on its own, with this saved for the levels.
+pub fn open_report(levels: Str? = none) -> BrowserTab {
+  tab = open_blank_tab()
+  if levels is some(text) { tab.store(:local, levels_slot, text) }
+  tab.visit("/")
+  tab.set_frame_rate(5)
+  tab.click("Practice")
+  tab
+}
+
+pub const levels_slot = "knot-or-no-knot-levels"
+
+pub fn practice(tab: BrowserTab, kinds: Str) {
+  tab.click("Practice {kinds}")
+  wait_for_question(tab)
+}
+
+pub fn practice_at(kind: Loop, level: Int) -> BrowserTab {
+  form = `{"standings":[["KIND",{"level":LEVEL,"is_mastered":false}]]}`
+  tab = open_report(form.replace("KIND", kind.name).replace("LEVEL", "{level}"))
+  practice(tab, loops_name(kind))
+  tab
+}
+
+// Answers, and goes on to the next question. Returns what the verdict added.
+pub fn answer_cord(tab: BrowserTab, is_right: Bool) -> Text {
+  say(tab, shows_knot(tab) == is_right)
+  tab.click("Skip")
+  expect text_of(tab, "h2").starts_with(if is_right { "Right!" } else { "Wrong." })
+  news = text_of(tab, ".news")
+  tab.click("Next cord")
+  wait_for_question(tab)
+  news
+}
+
+// How many crossings each cord on the mat has.
+pub fn crossing_counts(tab: BrowserTab) -> List<Int> {
+  List.filled_by(tab.count(css(".place")), n => tab.count(css(".place:nth-child({n + 1}) .bridge")))
+}
+
+// A kind's count and level, in the report.
+pub fn row_for(tab: BrowserTab, kinds: Str) -> Text {
+  row = tab.texts(css(".kind")).find(kinds) else panic("the report has no {kinds}")
+  "{tab.texts(css(".tally"))[row]}, {tab.texts(css(".level"))[row]}"
 }

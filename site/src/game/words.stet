@@ -4,6 +4,7 @@ import ../tangles/cord { Cord }
 import ../tangles/loops { Loop }
 import ../tangles/motion { frames_per_motion }
 import ./game { Call, is_fooled, is_right }
+import ./levels { Ladder, Level, Outcome, Standing, full_run }
 import ./rounds { Puzzle }
 
 pub table loops_name(kind: Loop) -> Str {
@@ -45,6 +46,26 @@ pub fn verdict(puzzle: Puzzle, call: Call) -> Text {
   }
 
   if puzzle.is_knotted { "{mark} It's a knot." } else { "{mark} It falls free." }
+}
+
+// What a verdict adds in practice. `level` is the one that the answer has led to.
+pub fn news(kind: Loop, level: Level, outcome: Outcome, is_first_mastery: Bool) -> Text {
+  match outcome {
+    :rose => "Up to level {level}."
+    :fell => "Back to level {level}."
+    :uncounted => "You lifted a loop, so this one doesn't count."
+    :completed if is_first_mastery => "You've mastered {loops_name(kind)}!"
+    :completed | :stayed => ""
+  }
+}
+
+pub fn progress(kind: Loop, ladder: Ladder) -> Text {
+  name = loops_name(kind)
+  "{name[..1].upper_ascii()}{name[1..]} · level {ladder.level} · {ladder.run} of {full_run}"
+}
+
+pub fn level_line(standing: Standing) -> Text {
+  "Level {standing.level}{if standing.is_mastered { " · mastered" } else { "" }}"
 }
 
 // This says what the cord had, and never what fooled the player, since that can't be known.

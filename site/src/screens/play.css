@@ -14,7 +14,6 @@ h1 { font-size: 1.15rem; white-space: nowrap }
 
 .score { justify-self: end; color: var(--faint); white-space: nowrap }
 .score b { color: var(--cord); font-size: 1.3rem; font-variant-numeric: tabular-nums }
-.waiting { place-self: center; color: var(--faint) }
 
 @media (width < 46rem) {
   header { grid-template-columns: minmax(0, 1fr) auto }

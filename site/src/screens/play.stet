@@ -26,7 +26,8 @@ pub view Play(game: Game) {
       <Reveal
         key={game.round}
         puzzle={game.puzzles[game.round].value}
-        answer={game.answers[game.round]}
+        call={game.answers[game.round].call}
+        points={game.answers[game.round].points}
         exit={if game.round + 1 < round_count { "Next cord" } else { "See how you did" }}
         on.verdict={session.see_verdict()}
         on.exit={session.advance()}

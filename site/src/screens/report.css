@@ -4,11 +4,15 @@
 
 ol { display: grid; gap: 1.1rem; width: 100%; margin: 0.8rem 0; padding: 0; list-style: none }
 li { display: grid; grid-template-columns: auto 1fr auto; align-items: center; gap: 0.15rem 0.9rem; margin: 0 }
-li > :global(svg) { grid-row: span 3 }
+li > :global(svg) { grid-row: span 4 }
 
 .kind::first-letter { text-transform: uppercase }
 .tally { font-variant-numeric: tabular-nums }
-.bar, small { grid-column: 2 / -1 }
+.bar, small, .practice { grid-column: 2 / -1 }
 .bar { height: 0.45rem; border-radius: 1rem; background: var(--raised); overflow: hidden }
 .bar div { height: 100%; border-radius: inherit; background: var(--knot) }
 small { font-size: 0.82rem; line-height: 1.3 }
+
+.practice { display: flex; flex-wrap: wrap; align-items: center; justify-content: space-between; gap: 0.25rem 0.5rem }
+.practice, .practice button { font-size: 0.9rem }
+.level { color: var(--gold) }

@@ -1,17 +1,18 @@
-// Which kinds of loop the player mistakes for knots, over all their games.
+// Which kinds of loop the player mistakes for knots, over all their games, and their levels.
 import widgets/dialog
 import ../game/record { Record, Tally }
-import ../game/words { loops_name, tip }
+import ../game/words { level_line, loops_name, tip }
 import ../memory
 import ../pictures/loop_icon { LoopIcon }
+import ../practice_session
 import ../tangles/loops { Loop }
 
 pub view Report(record: Record) {
   action forget() {
     skip if running
 
-    detail = "This clears your best score and your counts for each kind of loop, and forgets which "
-      + "games you've played."
+    detail = "This clears your best score, your counts for each kind of loop, and your levels and "
+      + "mastery. It also forgets which games you've played."
     if await dialog.confirm(
       "Forget your record?",
       detail: detail,
@@ -46,5 +47,9 @@ view Row(kind: Loop, tally: Tally) {
     </span>
     <div class="bar"><div style.width="{tally.percent()}%"></div></div>
     <small>{tip(kind)}</small>
+    <div class="practice">
+      <span class="level">{level_line(memory.levels.standing(kind))}</span>
+      <button on.click={practice_session.start(kind)}>"Practice {loops_name(kind)}"</button>
+    </div>
   </li>
 }

@@ -3,6 +3,7 @@
 .words { grid-area: words; display: flex; flex-wrap: wrap; align-items: baseline; gap: 0.1rem 0.75rem }
 .words p { flex-basis: 100%; color: var(--faint); line-height: 1.3 }
 .right, .points { color: var(--free) }
+.news { color: var(--gold); line-height: 1.3 }
 .wrong { color: var(--knot) }
 
 .tools { grid-area: tools; display: flex; align-items: center; gap: 0.75rem }

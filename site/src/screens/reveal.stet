@@ -1,6 +1,6 @@
 // A round once it's answered: the cord is pulled, and then the player can go back and forth.
 import icons { Icon }
-import ../game/game { Answer }
+import ../game/game { Call, is_right }
 import ../game/rounds { Puzzle }
 import ../game/words
 import ./frames { Stopwatch, frames_pulled, prefers_stillness }
@@ -8,11 +8,13 @@ import ./mat { Mat, frames_to_pull }
 import ./readiness { readiness }
 
 // `exit` labels the button that leaves. `on.verdict` is sent when the result is first shown. In a
-// review the player knows it already, so it isn't held back.
+// review the player knows it already, so it isn't held back. `points` and `news` go beside it.
 pub view Reveal(
   puzzle: Puzzle,
-  answer: Answer,
+  call: Call,
   exit: Str,
+  points: Int = 0,
+  news: Str = "",
   is_review: Bool = false,
   on.verdict,
   on.exit,
@@ -61,13 +63,14 @@ pub view Reveal(
     <div class="panel reveal">
       <div class="words" role="status">
         if @has_verdict {
-          <h2 class={if answer.points > 0 { "right" } else { "wrong" }}>
-            {words.verdict(puzzle, answer.call)}
+          <h2 class={if is_right(puzzle, call) { "right" } else { "wrong" }}>
+            {words.verdict(puzzle, call)}
           </h2>
-          if answer.points > 0 { <b class="points">"+{answer.points}"</b> }
-          <p>{words.explanation(puzzle, answer.call)}</p>
+          if points > 0 { <b class="points">"+{points}"</b> }
+          if news != "" { <b class="news">{news}</b> }
+          <p>{words.explanation(puzzle, call)}</p>
         } else {
-          <h2>{words.while_pulling(puzzle, answer.call)}</h2>
+          <h2>{words.while_pulling(puzzle, call)}</h2>
         }
       </div>
       <div class="tools" inert={not @controls.is_ready}>

@@ -58,7 +58,8 @@ pub view Summary(game: Game) {
       <dialog.Dialog class="review" aria-label="Round {round + 1}" on.close={@reviewed = none}>
         <Reveal
           puzzle={game.puzzles[round].value}
-          answer={game.answers[round]}
+          call={game.answers[round].call}
+          points={game.answers[round].points}
           exit="Close"
           is_review={true}
           on.exit={@reviewed = none}

@@ -18,7 +18,7 @@ h1 { color: var(--cord); font-size: clamp(2.2rem, 6vw, 4.6rem); line-height: 1 }
 .note, .best { color: var(--gold) }
 
 .row button { height: 3.5rem; padding-inline: 1.25rem; border-radius: 1rem }
-.row .primary { padding-inline: 2.75rem; font-size: 1.3rem }
+.row .primary { padding-inline: 2rem; font-size: 1.3rem }
 
 .hints { grid-column: 1 / -1; display: grid; grid-template-columns: repeat(3, 1fr); gap: 1rem 2rem; margin: 0; padding: 0 }
 .hints li { display: grid; grid-template-columns: auto 1fr; align-items: center; gap: 0.9rem; margin: 0; color: var(--faint) }

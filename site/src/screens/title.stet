@@ -6,7 +6,7 @@ import ../pictures/loop_icon { LoopIcon }
 import ../session
 import ./demo { Demo }
 
-pub view Title() {
+pub view Title(on.practice) {
   live challenge = links.linked_game()
 
   fn start(is_timed: Bool) {
@@ -35,6 +35,7 @@ pub view Title() {
       <div class="row">
         <button class="primary" autofocus on.click={start(true)}>"Play"</button>
         <button on.click={start(false)}>"Play with no clock"</button>
+        <button on.click={on.practice()}>"Practice"</button>
       </div>
       if memory.record.best_score > 0 {
         <p class="best">"Your best is {memory.record.best_score.with_commas()} points."</p>

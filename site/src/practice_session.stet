@@ -1,0 +1,55 @@
+// The practice that's going on.
+import worker
+import ./game/drills { deal_drill }
+import ./game/game { Call }
+import ./game/levels { Ladder }
+import ./game/practice { Practice }
+import ./game/words
+import ./memory
+import ./tangles/loops { Loop }
+
+pub var current: Practice? = none
+
+// The level and the run as of the last verdict, so that they don't spoil a reveal.
+pub var ladder_seen = Ladder(1)
+
+// What the latest answer's verdict adds, which may be nothing.
+pub var news = ""
+
+pub fn start(kind: Loop) {
+  @current = memory.new_practice(kind)
+  see_verdict()
+  deal_next()
+}
+
+pub fn stop() {
+  deal_next.stop()
+  @current = none
+}
+
+pub fn answer(call: Call) {
+  var practice = @current else return
+  outcome = practice.answer(call) else return
+  @current = practice
+  is_first_mastery = memory.note_level(practice.kind, practice.ladder.level, outcome)
+  @news = words.news(practice.kind, practice.ladder.level, outcome, is_first_mastery)
+  deal_next()
+}
+
+pub fn see_verdict() {
+  if @current is some(practice) { @ladder_seen = practice.ladder }
+}
+
+pub fn advance() {
+  if edit @current is some(practice) { practice.advance() }
+}
+
+action deal_next() {
+  restart if running
+
+  (kind, level) = @current.map(it => (it.kind, it.ladder.level)) else return
+  (seed, coin) = (Random.below(1 << 40), Random.below(2) == 0)
+  dealt = await worker.run(() => deal_drill(kind, level, seed, coin))
+  puzzle = dealt else deal_drill(kind, level, seed, coin)
+  if edit @current is some(practice) { practice.add_puzzle(puzzle) }
+}

@@ -1,0 +1,29 @@
+// Practice at one kind of loop: how it's going, and the cord that it has got to.
+import ../game/practice { Practice }
+import ../game/words
+import ../practice_session
+import ./question { Question }
+import ./reveal { Reveal }
+
+pub view Practicing(practice: Practice) {
+  <header>
+    <h1>{words.progress(practice.kind, practice_session.ladder_seen)}</h1>
+    <button class="stop" on.click={practice_session.stop()}>"Stop practicing"</button>
+  </header>
+  match (practice.puzzle, practice.call) {
+    (none, _) => <p class="waiting" role="status">"Rummaging in a pocket…"</p>
+    (some(puzzle), none) => {
+      <Question puzzle={puzzle.value} seconds={none} on.answer={practice_session.answer(value.0)}/>
+    }
+    (some(puzzle), some(call)) => {
+      <Reveal
+        puzzle={puzzle.value}
+        call={call}
+        news={practice_session.news}
+        exit="Next cord"
+        on.verdict={practice_session.see_verdict()}
+        on.exit={practice_session.advance()}
+      />
+    }
+  }
+}
