@@ -1,5 +1,6 @@
 // The cords that practice deals, for each kind of loop and each level.
 import random
+import ../tangles/lifts { can_be_lifted }
 import ../tangles/loops { Loop }
 import ../tangles/tangler { tangle }
 import ../tangles/twins { Twins }
@@ -18,6 +19,7 @@ pub fn is_drill_for(puzzle: Puzzle, kind: Loop, level: Level) -> Bool {
   puzzle.twins.disguise == kind
     and puzzle.twins.crossing_count() == crossings_by_level(kind)[level - 1]
     and puzzle.is_pair == (level == top_level)
+    and can_be_lifted(puzzle.twins)
 }
 
 pub fn deal_drill(kind: Loop, level: Level, seed: Int, coin: Bool) -> Puzzle {
@@ -33,6 +35,6 @@ fn twins_for(kind: Loop, level: Level, seed: Int) -> Twins {
   var rng = random.new(seed)
   loop {
     found = tangle(crossings_by_level(kind)[level - 1], kind, rng.below(1 << 40))
-    if found is some(twins) { return twins }
+    if found is some(twins) and can_be_lifted(twins) { return twins }
   }
 }

@@ -2,6 +2,8 @@
 import ../shapes/crossings { silhouette }
 import ../shapes/point { Point, point }
 import ../shapes/readable { table_height, table_width }
+import ../tangles/cord { Cord }
+import ../tangles/motion { frames_per_motion, share_at }
 
 pub data View { corner: Point, size: Point }
 
@@ -34,6 +36,15 @@ pub fn close_up(beads: [Point]) -> View {
 
   margin = point(close_up_margin, close_up_margin)
   View { corner: low.minus(margin), size: high.minus(low).plus(margin.times(2.0)) }
+}
+
+// Each stop between lifts has its own close-up, and the view moves with the cord from one to the next.
+pub fn close_up_after(cord: Cord, lifted: Int) -> View {
+  within = lifted % frames_per_motion
+  last = close_up(cord.still(cord.frame_after(lifted - within)).beads)
+  if within == 0 { return last }
+  next = close_up(cord.still(cord.frame_after(lifted - within + frames_per_motion)).beads)
+  last.toward(next, share_at(F64(within)))
 }
 
 // The check on every deal keeps each bead between the two ends within these lines.

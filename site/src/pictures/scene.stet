@@ -4,6 +4,7 @@ import ../knots/diagram { Diagram }
 import ../shapes/point { Point }
 import ../shapes/readable { cord_width, gap_width, is_as_promised }
 import ../tangles/cord { Cord, Still, moves_due }
+import ../tangles/lifts { can_be_lifted, frames_to_lift, is_stop }
 import ../tangles/motion { Grip, frames_per_motion }
 import ../tangles/twins { Twins, differ_only_at }
 
@@ -20,8 +21,10 @@ pub data Scene {
   ending: Ending?,
 }
 
-// `undone` is how many frames of the tangling have been played backward.
-pub fn scene(cord: Cord, undone: Int) -> Scene {
+// `undone` is how many frames of the tangling have been played backward. The first `lifted` of
+// them were played while the question was open. The ends don't move for those, since how far they'd
+// go depends on how many frames are left, which differs between twins.
+pub fn scene(cord: Cord, undone: Int, lifted: Size = 0) -> Scene {
   // Before it's pulled, a cord shows the tangle that was checked, and nothing of how it was made.
   claim if undone == 0 {
     identical(result.beads, cord.shape())
@@ -52,11 +55,13 @@ pub fn scene(cord: Cord, undone: Int) -> Scene {
   // The gaps close up a little as a knot bites.
   is_biting = is_knotted and frame < frames_per_motion
   slack = if is_biting { F64(frame) / F64(frames_per_motion) } else { 1.0 }
+  is_at_rest = undone <= 0 or undone == lifted and is_stop(lifted)
+  pulled = cord.last_frame() - frame - lifted
   Scene {
     beads,
     diagram,
-    held: if undone > 0 and frame > 0 and grip.end > 0 { grip } else { none },
-    progress: F64(cord.last_frame() - frame) / F64(cord.last_frame()),
+    held: if not is_at_rest and frame > 0 and grip.end > 0 { grip } else { none },
+    progress: if pulled > 0 { F64(pulled) / F64(cord.last_frame() - lifted) } else { 0.0 },
     edge_width: cord_width + gap_width * (1.0 + slack),
     ending: if frame > 0 { none } else if is_knotted { Ending.knot } else { Ending.straight },
   }
@@ -73,4 +78,23 @@ pub proof fn a_question_gives_nothing_away(twins: Twins) {
   }
 
   claim if scene(twins.free, 0) returns free { is_as_promised(free.beads) }
+}
+
+// The same goes for every frame of every lift. And each stop is as plain to read as a question.
+pub proof fn a_lift_gives_nothing_away(twins: Twins, lifted: Size) {
+  require can_be_lifted(twins) and lifted <= frames_to_lift(twins)
+  claim if scene(twins.knotted, lifted, lifted: lifted) returns knotted {
+    if scene(twins.free, lifted, lifted: lifted) returns free {
+      Scene { ..knotted, diagram: free.diagram } == free
+        and any switched: Int { differ_only_at(knotted.diagram, free.diagram, switched) }
+    }
+  }
+
+  claim if scene(twins.free, lifted, lifted: lifted) returns free {
+    free.ending is none and free.progress == 0.0 and free.edge_width == 2.0 * cord_width
+  }
+
+  claim if is_stop(lifted) and scene(twins.free, lifted, lifted: lifted) returns free {
+    is_as_promised(free.beads) and free.held is none
+  }
 }

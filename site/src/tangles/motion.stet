@@ -33,14 +33,18 @@ pub type Motion {
     every earlier in @moves[..n] { earlier.frame <= timed.frame }
   }
 
-// A motion starts and stops gently.
+// How much of its way a motion has gone by this frame. It starts and stops gently.
+pub fn share_at(frame: F64) -> F64 {
+  time = frame / F64(frames_per_motion)
+  time * time * (3.0 - 2.0 * time)
+}
+
 pub fn Motion.shape_at(self, frame: F64) -> List<Point> {
   claim if frame == F64(frames_per_motion) { identical(result, @to) }
 
   // Rounding would leave the beads a hair from `to`, which is the shape that gets checked.
   if frame == F64(frames_per_motion) { return @to }
-  time = frame / F64(frames_per_motion)
-  between(@from, @to, time * time * (3.0 - 2.0 * time))
+  between(@from, @to, share_at(frame))
 }
 
 // The same motion, played backward.

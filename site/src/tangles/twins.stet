@@ -32,6 +32,14 @@ pub spec fn differ_only_at(one: Diagram, other: Diagram, switched: Int) -> Bool 
     }
 }
 
+// The position of a pass through the crossing that differs, or none unless just one does.
+pub fn only_difference(one: Diagram, other: Diagram) -> Int? {
+  claim if result is some(switched) { differ_only_at(one, other, switched) }
+
+  switched = other.passes.common_prefix(one.passes).size
+  if switched == one.passes.size or other != one.with_switch(switched) { none } else { switched }
+}
+
 // This is the only way to make twins. It returns none unless they keep all the rules above.
 pub fn Twins.of(take knotted: Cord, take free: Cord, disguise: Loop) -> Twins? {
   claim if result is some(twins) {
@@ -42,9 +50,7 @@ pub fn Twins.of(take knotted: Cord, take free: Cord, disguise: Loop) -> Twins? {
   if knotted.shape() != free.shape() or not is_readable(free.shape()) { return none }
   if silhouette(free.shape()).outline != free.diagram().outline() { return none }
   if not shows_no_other_kind(knotted.diagram(), disguise) { return none }
-  switched = free.diagram().passes.common_prefix(knotted.diagram().passes).size
-  if switched == knotted.diagram().passes.size { return none }
-  if free.diagram() != knotted.diagram().with_switch(switched) { return none }
+  switched = try only_difference(knotted.diagram(), free.diagram())
   Twins { knotted, free, switched, disguise }
 }
 
