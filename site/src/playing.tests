@@ -130,3 +130,9 @@ pub fn row_for(tab: BrowserTab, kinds: Str) -> Text {
   row = tab.texts(css(".kind")).find(kinds) else panic("the report has no {kinds}")
   "{tab.texts(css(".tally"))[row]}, {tab.texts(css(".level"))[row]}"
 }
+
+// Lifts one loop, and waits for the cord to stop.
+pub fn lift(tab: BrowserTab) {
+  tab.click("Lift a loop")
+  wait(1.2s)
+}

@@ -1,8 +1,8 @@
 // Page tests of what practice saves, and what it leaves alone.
-import test_tabs { BrowserTab, css, open_blank_tab, open_tab }
+import test_tabs { BrowserTab, css, open_blank_tab, open_tab, wait }
 import ./playing {
-  answer_cord, levels_slot, open_report, play_through, practice, practice_at, row_for, text_of,
-  wait_for_question,
+  answer_cord, levels_slot, open_report, play_through, points_of, practice, practice_at, row_for,
+  text_of, wait_for_question,
 }
 
 with test_tabs
@@ -30,6 +30,10 @@ test "practice changes nothing of the games' record, and a game changes no level
 
   tab.click("Play")
   wait_for_question(tab)
+  cord = points_of(tab, ".whole")
+  tab.press("l")
+  wait(200ms)
+  expect not tab.is_visible("Lift a loop") and points_of(tab, ".whole") == cord
   _ = play_through(tab, wrong: [1, 2, 10])
   expect text_of(tab, ".best") == "1,800 points. That's your best yet!"
   expect row_for(tab, "folds") == "2 of 3, Level 1"

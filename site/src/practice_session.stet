@@ -6,7 +6,9 @@ import ./game/levels { Ladder }
 import ./game/practice { Practice }
 import ./game/words
 import ./memory
+import ./screens/frames { Stopwatch, frames_in, prefers_stillness }
 import ./tangles/loops { Loop }
+import ./tangles/motion { frames_per_motion }
 
 pub var current: Practice? = none
 
@@ -24,12 +26,32 @@ pub fn start(kind: Loop) {
 
 pub fn stop() {
   deal_next.stop()
+  lift.stop()
   @current = none
+}
+
+// It's stopped when its question closes.
+pub action lift() {
+  skip if running
+
+  if @current?.can_lift() != true { return }
+  start = @current?.lifted else 0
+  var watch = Stopwatch(), frames = if prefers_stillness() { frames_per_motion } else { 0 }
+  lift_to(start + frames)
+  while frames < frames_per_motion {
+    frames = min(frames_in(watch.tick(await Window.next_frame())), frames_per_motion)
+    lift_to(start + frames)
+  }
+}
+
+fn lift_to(frames: Int) {
+  if edit @current is some(practice) { practice.lift_to(frames) }
 }
 
 pub fn answer(call: Call) {
   var practice = @current else return
   outcome = practice.answer(call) else return
+  lift.stop()
   @current = practice
   is_first_mastery = memory.note_level(practice.kind, practice.ladder.level, outcome)
   @news = words.news(practice.kind, practice.ladder.level, outcome, is_first_mastery)

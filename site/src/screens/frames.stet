@@ -17,8 +17,8 @@ pub fn Stopwatch.tick(edit self, now: F64) -> F64 {
 const pause_seconds = 0.5
 const frames_per_second = 60.0
 
-pub fn frames_pulled(seconds: F64) -> Int {
-  ((seconds - pause_seconds) * frames_per_second).to_int_clamped(0, 100_000)
-}
+pub fn frames_in(seconds: F64) -> Int { (seconds * frames_per_second).to_int_clamped(0, 100_000) }
+
+pub fn frames_pulled(seconds: F64) -> Int { frames_in(seconds - pause_seconds) }
 
 pub fn prefers_stillness() -> Bool { Window.matches_media("(prefers-reduced-motion: reduce)") }

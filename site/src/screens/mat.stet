@@ -1,7 +1,7 @@
 // The mat, with one cord on it or a pair.
 import ../game/rounds { Puzzle }
 import ../game/words { caption }
-import ../pictures/camera { close_up, whole_table }
+import ../pictures/camera { close_up_after, whole_table }
 import ../pictures/earphones { Earphones }
 import ../pictures/scene { scene }
 import ../shapes/point { Point }
@@ -14,9 +14,11 @@ const small_for_two = "(height < 34rem), (width < 46rem), (width < 68rem) and (h
   + "(orientation: portrait) and (height < 55rem)"
 
 // `undone` is none while the question is open, and then nothing on the mat hints at the answer.
+// `lifted` is how many frames were undone before the answer.
 pub view Mat(
   puzzle: Puzzle,
   undone: Int? = none,
+  lifted: Int = 0,
   shows_twin: Bool = false,
   keeps_ends_in_view: Bool = false,
 ) {
@@ -39,6 +41,7 @@ pub view Mat(
         cord={puzzle.cord()}
         name={first}
         undone={undone}
+        lifted={lifted}
         ring={ring}
         is_close_up={@is_small_for_two}
       />
@@ -46,6 +49,7 @@ pub view Mat(
         cord={puzzle.twin()}
         name={second}
         undone={undone}
+        lifted={lifted}
         ring={ring}
         is_close_up={@is_small_for_two}
       />
@@ -54,6 +58,7 @@ pub view Mat(
         cord={puzzle.cord()}
         name=""
         undone={undone}
+        lifted={lifted}
         ring={none}
         is_close_up={@is_small_for_one and not keeps_ends_in_view}
       />
@@ -67,9 +72,10 @@ pub fn frames_to_pull(puzzle: Puzzle, shows_twin: Bool = false) -> Int {
   if puzzle.is_pair or shows_twin { max(own, puzzle.twin().last_frame()) } else { own }
 }
 
-view Place(cord: Cord, name: Str, undone: Int?, ring: Point?, is_close_up: Bool) {
-  live shown = scene(cord, undone else 0)
-  live first_shot = if is_close_up { close_up(cord.shape()) } else { whole_table }
+view Place(cord: Cord, name: Str, undone: Int?, lifted: Int, ring: Point?, is_close_up: Bool) {
+  live shown = scene(cord, undone else lifted, lifted: lifted)
+  live lifted_so_far = min(undone else lifted, lifted)
+  live first_shot = if is_close_up { close_up_after(cord, @lifted_so_far) } else { whole_table }
 
   <div
     class="place"

@@ -13,13 +13,21 @@ pub view Practicing(practice: Practice) {
   match (practice.puzzle, practice.call) {
     (none, _) => <p class="waiting" role="status">"Rummaging in a pocket…"</p>
     (some(puzzle), none) => {
-      <Question puzzle={puzzle.value} seconds={none} on.answer={practice_session.answer(value.0)}/>
+      <Question
+        puzzle={puzzle.value}
+        seconds={none}
+        lifted={practice.lifted else 0}
+        can_lift={practice.can_lift()}
+        on.answer={practice_session.answer(value.0)}
+        on.lift={practice_session.lift()}
+      />
     }
     (some(puzzle), some(call)) => {
       <Reveal
         puzzle={puzzle.value}
         call={call}
         news={practice_session.news}
+        lifted={practice.lifted else 0}
         exit="Next cord"
         on.verdict={practice_session.see_verdict()}
         on.exit={practice_session.advance()}

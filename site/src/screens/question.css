@@ -23,8 +23,11 @@
 .choice :global(kbd) { border: 0; color: inherit; font-size: 0.9rem }
 .choice :global(kbd.shortcut) { background: rgb(0 0 0 / 0.13) }
 
+/* It has the clock's place, which keeps it away from the answers. */
+.lift { justify-self: start; white-space: nowrap }
+
 @media (hover: none) {
-  .choice :global(kbd) { display: none }
+  button :global(kbd) { display: none }
 }
 
 @media (width < 46rem) and (orientation: portrait) {

@@ -7,7 +7,15 @@ import ./mat { Mat }
 import ./readiness { readiness }
 
 // `seconds` is none if there's no clock. `on.answer` sends the call, and the whole seconds left.
-pub view Question(puzzle: Puzzle, seconds: Int?, on.answer: (Call, u8)) {
+// `lifted` is how many frames have been lifted, or none if there's no lifting.
+pub view Question(
+  puzzle: Puzzle,
+  seconds: Int?,
+  lifted: Int? = none,
+  can_lift: Bool = false,
+  on.answer: (Call, u8),
+  on.lift,
+) {
   var seconds_left = F64(seconds else 0)
   live controls = readiness()
   live choices = choices_for(puzzle.is_pair)
@@ -15,6 +23,10 @@ pub view Question(puzzle: Puzzle, seconds: Int?, on.answer: (Call, u8)) {
   fn answer(call: Call) {
     if not @controls.is_ready { return }
     on.answer((call, u8(@seconds_left.floor().to_int_clamped(0, 255))))
+  }
+
+  fn lift() {
+    if @controls.is_ready { on.lift() }
   }
 
   task count_down {
@@ -28,8 +40,8 @@ pub view Question(puzzle: Puzzle, seconds: Int?, on.answer: (Call, u8)) {
   }
 
   <section class="round" class.pair={puzzle.is_pair} aria-label="Question" tabindex="-1" autofocus>
-    <Mat puzzle={puzzle}/>
-    <div class="panel question">
+    <Mat puzzle={puzzle} lifted={lifted else 0}/>
+    <div class="panel question" class.liftable={lifted is not none}>
       <div class="prompt">
         <h2>
           if puzzle.is_pair {
@@ -39,6 +51,18 @@ pub view Question(puzzle: Puzzle, seconds: Int?, on.answer: (Call, u8)) {
           }
         </h2>
         if seconds is some(allowed) { <Clock left={@seconds_left} allowed={allowed}/> }
+        if lifted is not none {
+          <button
+            class="lift"
+            aria-label="Lift a loop"
+            aria-keyshortcuts="l"
+            disabled={not can_lift}
+            on.click={lift()}
+          >
+            "Lift a loop"
+            <Key letter="l" on.press={lift()}/>
+          </button>
+        }
       </div>
       for choice in @choices key choice.label {
         <button

@@ -8,18 +8,20 @@ import ./mat { Mat, frames_to_pull }
 import ./readiness { readiness }
 
 // `exit` labels the button that leaves. `on.verdict` is sent when the result is first shown. In a
-// review the player knows it already, so it isn't held back. `points` and `news` go beside it.
+// review the player knows it already, so it isn't held back. `points` and `news` go beside it. The
+// first pull goes on from `lifted`.
 pub view Reveal(
   puzzle: Puzzle,
   call: Call,
   exit: Str,
   points: Int = 0,
   news: Str = "",
+  lifted: Int = 0,
   is_review: Bool = false,
   on.verdict,
   on.exit,
 ) {
-  var undone = 0
+  var undone = lifted
   var has_verdict = is_review
   var shows_twin = false
   var has_used_slider = false
@@ -32,13 +34,13 @@ pub view Reveal(
     @has_verdict = true
   }
 
-  action pull() {
+  action pull(from: Int = 0) {
     restart if running
 
     var watch = Stopwatch()
-    @undone = 0
+    @undone = from
     while @undone < @total {
-      @undone = min(frames_pulled(watch.tick(await Window.next_frame())), @total)
+      @undone = min(from + frames_pulled(watch.tick(await Window.next_frame())), @total)
     }
 
     stop_at(@total)
@@ -55,11 +57,11 @@ pub view Reveal(
   }
 
   task begin {
-    if prefers_stillness() { stop_at(@total) } else { pull() }
+    if prefers_stillness() { stop_at(@total) } else { pull(from: lifted) }
   }
 
   <section class="round" aria-label="Reveal">
-    <Mat puzzle={puzzle} undone={@undone} shows_twin={@shows_twin}/>
+    <Mat puzzle={puzzle} undone={@undone} lifted={lifted} shows_twin={@shows_twin}/>
     <div class="panel reveal">
       <div class="words" role="status">
         if @has_verdict {
