@@ -40,17 +40,17 @@ button:not(.primary, .choice, .plain, .link) { border-color: transparent; backgr
 .waiting { place-self: center; color: var(--faint) }
 
 /* A question and its reveal share this frame, so that the cord stays still from one to the other. */
-.round { display: grid; grid-template: minmax(0, 1fr) 7.5rem / minmax(0, 1fr); gap: 0.75rem; outline: none }
+.round { --panel: 7.5rem; display: grid; grid-template: minmax(0, 1fr) var(--panel) / minmax(0, 1fr); gap: 0.75rem; outline: none }
 .panel { display: grid; align-items: center; align-content: center; gap: 0.75rem }
 .panel h2 { font-size: clamp(1.2rem, 2.4vw, 1.6rem) }
 
 @media (width < 46rem) and (orientation: portrait) {
-  .round { grid-template-rows: minmax(0, 1fr) 11.5rem }
+  .round { --panel: 11.5rem }
 }
 
 @media (height < 32rem) and (orientation: landscape) {
   main { padding-block: 0.4rem }
-  .round { grid-template-rows: minmax(0, 1fr) 6.25rem }
+  .round { --panel: 6.25rem }
   .panel h2 { font-size: 1.1rem }
 }
 

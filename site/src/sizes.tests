@@ -1,9 +1,13 @@
 // Page tests in windows of many sizes.
 import test_tabs { BoundingBox, BrowserTab, css, open_tab }
 import ./measuring { dots_in, holds, projection }
-import ./pictures/reading { least_gap }
-import ./playing { go_on, question_of, say, shows_knot, start_game, wait_for_question }
+import ./pictures/reading { least_gap, passes_drawn }
+import ./playing {
+  go_on, lift, open_report, points_of, bridges_of, practice_at, question_of, say, shows_knot,
+  start_game, practice, wait_for_question,
+}
 import ./shapes/crossings { silhouette }
+import ./tangles/loops { Loop }
 
 with test_tabs
 
@@ -66,9 +70,19 @@ test "where there's room, the cord doesn't move when it's answered" {
 fn expect_question_in_view(tab: BrowserTab, width: Int, height: Int) {
   window = BoundingBox { x: 0.0, y: 0.0, width: F64(width), height: F64(height) }
   expect holds(window, tab.bounding_box(css("main")))
-  parts = tab.bounding_boxes(css("header, .place, h2, .clock, .choice"))
+  parts = tab.bounding_boxes(css("header, .place, h2, .clock, .lift, .choice"))
   for n, part in parts {
     expect holds(window, part) and not parts[..n].any(other => other.overlaps(part))
+  }
+}
+
+fn expect_pair_readable(tab: BrowserTab) {
+  for place in 1..=2 {
+    (drawn, dots) = (projection(tab, place), dots_in(tab, place))
+    expect drawn.gap_pixels() >= 2.0
+    mat = tab.bounding_box(css(".place:nth-child({place})"))
+    passes = silhouette(dots).places.map(along => along.round().to_int_clamped())
+    expect dots[passes[0]..=passes[passes.size - 1]].all(dot => holds(mat, drawn.around(dot, 12.0)))
   }
 }
 
@@ -78,16 +92,40 @@ test "a large pair can be read on a small phone" {
   for (width, height) in [(375, 553), (320, 568), (568, 320)] {
     tab.resize(width, height)
     expect_question_in_view(tab, width, height)
-    for place in 1..=2 {
-      (drawn, dots) = (projection(tab, place), dots_in(tab, place))
-      expect drawn.gap_pixels() >= 2.0
-      mat = tab.bounding_box(css(".place:nth-child({place})"))
-      passes = silhouette(dots).places.map(along => along.round().to_int_clamped())
-      expect dots[passes[0]..=passes[passes.size - 1]].all(
-        dot => holds(mat, drawn.around(dot, 12.0))
-      )
-    }
+    expect_pair_readable(tab)
   }
+}
+
+fn expect_practice_in_view(tab: BrowserTab, width: Int, height: Int) {
+  expect_question_in_view(tab, width, height)
+  (header, top, stop) = (
+    tab.bounding_box(css("header")),
+    tab.bounding_box(css("h1")),
+    tab.bounding_box("Stop practicing"),
+  )
+  expect holds(header, top) and holds(header, stop) and not top.overlaps(stop)
+  expect tab.is_visible("Lift a loop")
+    and not tab.overflows_horizontally(css("html, h1, h2, button"))
+}
+
+test "a pair can be read on a small phone before any lift and after each" {
+  set_time_limit(180s)
+  tab = practice_at(:fold, 5)
+  (width, height) = each((320, 568), (375, 553), (568, 320))
+  tab.resize(width, height)
+  loop {
+    expect_practice_in_view(tab, width, height)
+    expect_pair_readable(tab)
+    whole = points_of(tab, ".place:first-child .whole")
+    expect points_of(tab, ".place:last-child .whole") == whole
+    (one, other) =
+      (passes_drawn(whole, bridges_of(tab, 1)), passes_drawn(whole, bridges_of(tab, 2)))
+    expect List.filled_by(one.size, n => n).count(n => one[n] != other[n]) == 2
+    if tab.is_disabled("Lift a loop") { break }
+    lift(tab)
+  }
+
+  expect bridges_of(tab, 1).size == 4
 }
 
 // The smallest windows, and those on each side of where the styles change.
@@ -112,6 +150,56 @@ test "in any window, a question is in view, and the largest tangle would have tw
       expect least_gap * min(room.x / 785.0, room.y / 657.0) >= 2.0
     }
   }
+}
+
+test "in any window, so is a practice question, with its buttons and the longest heading" {
+  set_time_limit(240s)
+  tab = practice_at(:slip, each(4, 5))
+  for width in widths {
+    for height in heights + [367, 368, 687, 688] {
+      if not is_supported(width, height) { continue }
+      tab.resize(width, height)
+      expect_practice_in_view(tab, width, height)
+      room = projection(tab, 1).room
+      expect least_gap * min(room.x / 785.0, room.y / 657.0) >= 2.0
+      if gap_pixels(tab) is some(gap) { expect gap >= least_gap_pixels }
+    }
+  }
+}
+
+test "in any window, the longest verdicts of practice are in view, and clear of the mat" {
+  set_time_limit(240s)
+  tab = practice_at(:slip, each(4, 5))
+
+  // A free cord that's taken for a knot has the longest explanation.
+  while tab.is_visible("Knot") and shows_knot(tab) {
+    tab.click("Stop practicing")
+    practice(tab, "slip loops")
+  }
+
+  is_right = each(true, false)
+  lift(tab)
+  say(tab, shows_knot(tab) == is_right)
+  tab.click("Skip")
+  expect tab.is_visible(css(".news"))
+  for width in widths {
+    for height in heights {
+      if not is_supported(width, height) { continue }
+      tab.resize(width, height)
+      window = BoundingBox { x: 0.0, y: 0.0, width: F64(width), height: F64(height) }
+      parts = tab.bounding_boxes(css("h1, .stop, .place, .words > *, .tools, .exit"))
+      for n, part in parts {
+        expect holds(window, part) and not parts[..n].any(other => other.overlaps(part))
+      }
+    }
+  }
+}
+
+test "the report fits the smallest phone, with every kind mastered" {
+  rows = Loop.all.map(kind => `["KIND",{"level":5,"is_mastered":true}]`.replace("KIND", kind.name))
+  tab = open_report(`{"standings":[` + rows.join(",") + `]}`)
+  expect tab.texts(css(".level")) == List.filled(5, "Level 5 · mastered")
+  expect_no_overflow(tab)
 }
 
 test "the first screen shows the whole pair of earphones, even on a phone" {

@@ -47,6 +47,13 @@
   .pair .prompt h2 { font-size: 0.8rem; line-height: inherit; white-space: nowrap }
   .pair .clock { gap: 0 }
   .pair .choice { height: 100%; min-height: 0; font-size: 1.2rem }
+
+  /* The clock's place is too low for a button here, so this one shares a row with the answers. */
+  .pair .liftable { grid-template-columns: auto 1fr 1fr; column-gap: 0.35rem }
+  .pair .liftable .prompt { display: contents }
+  .pair .liftable h2 { grid-column: 1 / -1 }
+  .pair .liftable button { height: 100%; gap: 0.25rem; padding: 0 0.35rem; font-size: 1rem }
+  .pair .liftable .lift { font-size: 0.8rem }
 }
 
 @media (height < 23rem) and (orientation: landscape) {
@@ -55,4 +62,9 @@
   .prompt { gap: 0; padding: 0 }
   .prompt h2 { font-size: 0.9rem; white-space: nowrap }
   .choice { height: 2.75rem; gap: 0.5rem; padding: 0; font-size: 1.1rem }
+
+  .liftable { grid-template-columns: 1fr auto repeat(2, 7.5rem) }
+  .liftable .prompt { display: contents }
+  .liftable .prompt h2 { font-size: 0.8rem; white-space: normal }
+  .lift { height: 2.75rem; padding-inline: 0.5rem; font-size: 0.9rem }
 }

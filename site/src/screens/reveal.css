@@ -1,5 +1,8 @@
 .reveal { grid-template: "words exit" 1fr "tools exit" auto / minmax(0, 1fr) 13rem; gap: 0.25rem 2.25rem }
 
+/* If a verdict's extra sentence doesn't fit the frame, the mat gives way. */
+.round:has(.news) { grid-template-rows: minmax(0, 1fr) minmax(var(--panel), auto) }
+
 .words { grid-area: words; display: flex; flex-wrap: wrap; align-items: baseline; gap: 0.1rem 0.75rem }
 .words p { flex-basis: 100%; color: var(--faint); line-height: 1.3 }
 .right, .points { color: var(--free) }
@@ -14,12 +17,12 @@
 
 @media (width < 46rem) and (orientation: portrait) {
   .reveal { grid-template: "words" 1fr "tools" auto "exit" 3.25rem / minmax(0, 1fr); gap: 0.5rem }
-  .words p { font-size: 0.9rem }
+  .words p, .news { font-size: 0.9rem }
   .exit { height: 100% }
 }
 
 @media (height < 32rem) and (orientation: landscape) {
   .reveal { grid-template-columns: minmax(0, 1fr) 10rem; column-gap: 1rem }
-  .words p { font-size: 0.85rem }
+  .words p, .news { font-size: 0.85rem }
   .exit { font-size: 1rem }
 }
