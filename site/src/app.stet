@@ -1,10 +1,13 @@
 import widgets/dialog
+import ./chance { Chance, RealChance }
 import ./practice_session
 import ./screens/play { Play }
 import ./screens/practice_menu { PracticeMenu }
 import ./screens/practicing { Practicing }
 import ./screens/title { Title }
 import ./session
+
+with Chance = RealChance {}
 
 view Page() {
   var shows_menu = false

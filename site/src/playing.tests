@@ -102,9 +102,13 @@ pub fn practice(tab: BrowserTab, kinds: Str) {
   wait_for_question(tab)
 }
 
-pub fn practice_at(kind: Loop, level: Int) -> BrowserTab {
+pub fn saved_level(kind: Loop, level: Int) -> Text {
   form = `{"standings":[["KIND",{"level":LEVEL,"is_mastered":false}]]}`
-  tab = open_report(form.replace("KIND", kind.name).replace("LEVEL", "{level}"))
+  form.replace("KIND", kind.name).replace("LEVEL", "{level}")
+}
+
+pub fn practice_at(kind: Loop, level: Int) -> BrowserTab {
+  tab = open_report(saved_level(kind, level))
   practice(tab, loops_name(kind))
   tab
 }

@@ -1,5 +1,6 @@
 // The practice that's going on.
 import worker
+import ./chance { Chance }
 import ./game/drills { deal_drill }
 import ./game/game { Call }
 import ./game/levels { Ladder }
@@ -70,7 +71,7 @@ action deal_next() {
   restart if running
 
   (kind, level) = @current.map(it => (it.kind, it.ladder.level)) else return
-  (seed, coin) = (Random.below(1 << 40), Random.below(2) == 0)
+  (seed, coin) = (Chance.seed(), Chance.coin())
   dealt = await worker.run(() => deal_drill(kind, level, seed, coin))
   puzzle = dealt else deal_drill(kind, level, seed, coin)
   if edit @current is some(practice) { practice.add_puzzle(puzzle) }

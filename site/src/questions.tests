@@ -1,10 +1,17 @@
 // Page tests of what an open question shows, and what it mustn't.
-import test_tabs { BrowserTab, css }
+import test_tabs { BrowserTab, css, wait }
+import ./chance { Chance }
+import ./game/levels { Level }
 import ./game/rounds { deal, round_count }
 import ./pictures/drawing { drawing }
 import ./pictures/reading { cord_width, least_gap }
 import ./pictures/scene { scene }
-import ./playing { bridges_of, go_on, number_in, points_of, say, shows_knot, start_game }
+import ./playing {
+  bridges_of, go_on, number_in, points_of, open_report, practice, saved_level, say, shows_knot,
+  start_game,
+}
+import ./game/words { loops_name }
+import ./tangles/loops { Loop }
 
 with test_tabs
 
@@ -56,6 +63,66 @@ test "but for its lines, a question is the same whichever its answer is" {
     expect sight.markup.size == other[round].markup.size
     for n, line in sight.markup { expect line == other[round].markup[n] }
     expect sight.markup.any(line => line.contains("class=wire bridge"))
+  }
+}
+
+// Deals one tangle again and again, as the knot and then as its twin.
+type BothTwins { is_knotted: Bool = false }
+
+BothTwins is Chance {
+  fn seed(self) -> Int { 7 }
+
+  fn coin(edit self) -> Bool {
+    @is_knotted = not @is_knotted
+    @is_knotted
+  }
+}
+
+// `rest` is all of the page, with its lines, but for those of the bridges.
+data Glimpse { bridges: List<List<Text>>, rest: List<Text> }
+
+fn glimpse(tab: BrowserTab) -> Glimpse {
+  var bridges = List<List<Text>>(), rest = markup(tab, "main") + [tab.screen()]
+  for place in 1..=tab.count(css(".place")) {
+    bridges.push(bridges_of(tab, place))
+    for n in 1..=tab.count(css(".place:nth-child({place}) svg > *")) {
+      part = css(".place:nth-child({place}) svg > :nth-child({n})")
+      rest.append(["points", "d", "transform"].map(name => tab.attribute(part, name) else ""))
+    }
+  }
+
+  Glimpse { bridges, rest }
+}
+
+fn expect_twins(one: BrowserTab, other: BrowserTab) {
+  (knotted, free) = (glimpse(one), glimpse(other))
+  expect knotted.rest == free.rest
+  for place, bridges in knotted.bridges {
+    expect bridges.count(bridge => not free.bridges[place].has(bridge)) == 1
+  }
+}
+
+test "all through lifting, the page is its twin's but for one crossing" with Chance = BothTwins {} {
+  set_time_limit(240s)
+  (kind, level, width) =
+    each<(Loop, Level, Int)>((:twist, 1, 1280), (:slip, 1, 360), (:coil, 5, 360))
+
+  // The two tabs share a clock, so they're seen at the same frames.
+  tabs = [open_report(saved_level(kind, level)), open_report()]
+  for tab in tabs {
+    tab.resize(width, 700)
+    practice(tab, loops_name(kind))
+  }
+
+  expect shows_knot(tabs[0]) and not shows_knot(tabs[1])
+  expect_twins(tabs[0], tabs[1])
+  while tabs[0].is_enabled("Lift a loop") {
+    for tab in tabs { tab.click("Lift a loop") }
+    for (time, is_moving) in [(300ms, true), (300ms, true), (600ms, false)] {
+      wait(time)
+      expect (tabs[0].count(css(".held")) > 0) == is_moving
+      expect_twins(tabs[0], tabs[1])
+    }
   }
 }
 
