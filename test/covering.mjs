@@ -1,8 +1,10 @@
 #!/usr/bin/env node
-// Drags the slider through every reveal of some games, in windows of many shapes. It fails if a
-// caption or a name lies on a crossing or the ring, or if any of those is cut off.
+// Drags the slider through every reveal of some games and of some lifted cords, in windows of many
+// shapes. It fails if a caption or a name lies on a crossing or the ring, or if any of those is cut
+// off.
 import assert from "node:assert/strict";
 import { withTab } from "./browser/chromium.mjs";
+import { lift, startPractice } from "./browser/practice.mjs";
 
 const windows = [[320, 568], [375, 553], [390, 844], [554, 553], [568, 320], [667, 375], [1280, 800]];
 
@@ -124,5 +126,14 @@ await withTab(process.env.SITE, async (tab) => {
       await dragInEachWindow(tab, `game ${game}, the review of round ${round}`);
       await tab.click(".exit");
     }
+  }
+
+  // In practice a verdict can be longer, and the view starts from where the lifting stopped.
+  for (const [kind, level, choice] of [["fold", 5, 1], ["fold", 5, 2], ["slip", 4, 1], ["slip", 4, 2]]) {
+    await startPractice(tab, kind, level);
+    await lift(tab);
+    await tab.click(`.choice:nth-of-type(${choice})`);
+    await tab.waitFor(".reveal");
+    await dragInEachWindow(tab, `${kind} at level ${level}, choice ${choice}`);
   }
 });

@@ -1,8 +1,10 @@
 #!/usr/bin/env node
-// Plays whole games on the built site, and reads each question from a screenshot. It takes the path
-// of the cord from the page, but which strand is on top comes from the pixels alone.
+// Plays whole games on the built site, and lifts loops in practice. It reads each question and each
+// stop from a screenshot. It takes the path of the cord from the page, but which strand is on top
+// comes from the pixels alone.
 import assert from "node:assert/strict";
 import { withTab } from "./browser/chromium.mjs";
+import { lift, startPractice } from "./browser/practice.mjs";
 
 const sittings = [
   // These two games have opposite answers in every round.
@@ -14,6 +16,14 @@ const sittings = [
   { game: 3, width: 740, height: 520, deviceScaleFactor: 1 },
   // In round 6, the pair is almost as tall as the table.
   { game: 22, width: 375, height: 553, deviceScaleFactor: 2 },
+];
+
+const drills = [
+  { kind: "fold", level: 5, width: 320, height: 568, deviceScaleFactor: 2 },
+  { kind: "coil", level: 5, width: 375, height: 553, deviceScaleFactor: 2 },
+  { kind: "twist", level: 5, width: 568, height: 320, deviceScaleFactor: 2 },
+  { kind: "slip", level: 4, width: 568, height: 320, deviceScaleFactor: 2 },
+  { kind: "curl", level: 4, width: 1280, height: 800, deviceScaleFactor: 1 },
 ];
 
 // Lengths are in the picture's units, in which the cord is 12 wide and a gap should be 6. Pixels
@@ -142,9 +152,23 @@ async function playRound(tab) {
 
   // The page ignores an answer that comes too soon.
   await new Promise((resolve) => setTimeout(resolve, 400));
+  await answerRight(tab, await knotsShown(tab));
+}
+
+async function liftEveryLoop(tab) {
+  const knots = await knotsShown(tab);
+  while (await lift(tab)) assert.deepEqual(await knotsShown(tab), knots);
+  await answerRight(tab, knots);
+}
+
+async function knotsShown(tab) {
   const { data } = await tab.send("Page.captureScreenshot");
   const knots = (await tab.run(trace, data, step)).map((cord) => isKnotted(read(cord)));
   assert(knots.length === 1 || knots[0] !== knots[1], "a pair doesn't show just one knot");
+  return knots;
+}
+
+async function answerRight(tab, knots) {
   await tab.click(`.choice:nth-of-type(${knots[0] ? 1 : 2})`);
   await tab.waitFor(".exit");
   assert.match(await tab.run(() => document.querySelector("h2").textContent), /^Right!/);
@@ -165,5 +189,13 @@ await withTab(process.env.SITE, async (tab) => {
     }
 
     await tab.waitFor(".summary");
+  }
+
+  for (const { kind, level, ...screen } of drills) {
+    await tab.send("Emulation.setDeviceMetricsOverride", { ...screen, mobile: false });
+    await startPractice(tab, kind, level);
+    await liftEveryLoop(tab).catch((cause) => {
+      throw new Error(`${kind} at level ${level}, ${screen.width} pixels wide`, { cause });
+    });
   }
 });
