@@ -120,3 +120,12 @@ test "someone who prefers less motion gets each stop at once" {
   tab.click("Lift a loop")
   expect crossing_counts(tab) == [4]
 }
+
+test "the keys still answer once the button that had the focus is disabled" {
+  tab = practice_at(:curl, 1)
+  tab.set_reduced_motion(true)
+  tab.click("Lift a loop")
+  expect tab.is_disabled("Lift a loop")
+  tab.press(if shows_knot(tab) { "k" } else { "n" })
+  expect text_of(tab, ".news") == uncounted
+}

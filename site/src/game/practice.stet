@@ -7,8 +7,8 @@ import ./levels { Ladder, Level, Mark, Outcome }
 import ./rounds { Puzzle }
 
 // `puzzle` is the one on the mat, and `call` is none while its question is open. The answer decides
-// the next one's level, so `next` is dealt during the reveal. `lifted` is none until a lift is begun,
-// and then counts the frames that have been lifted.
+// the next one's level, so `next` is dealt during the reveal. `lifted` is none until a lift is
+// begun, and then counts the frames that have been lifted.
 pub type Practice {
   pub readonly kind: Loop,
   pub readonly ladder: Ladder,
@@ -52,7 +52,9 @@ pub fn Practice.can_lift(self) -> Bool {
 
 // A lift has begun as soon as this is called, even if the cord hasn't moved.
 pub fn Practice.lift_to(edit self, frames: Int) {
-  require @call is none and @puzzle is some(asked) and 0 <= frames <= frames_to_lift(asked.value.twins)
+  require @call is none
+    and @puzzle is some(asked)
+    and 0 <= frames <= frames_to_lift(asked.value.twins)
   claim identical(self, Practice { ..old self, lifted: frames })
 
   @lifted = frames

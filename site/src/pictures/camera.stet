@@ -38,7 +38,8 @@ pub fn close_up(beads: [Point]) -> View {
   View { corner: low.minus(margin), size: high.minus(low).plus(margin.times(2.0)) }
 }
 
-// Each stop between lifts has its own close-up, and the view moves with the cord from one to the next.
+// Each stop between lifts has its own close-up, and the view moves with the cord from one to the
+// next.
 pub fn close_up_after(cord: Cord, lifted: Int) -> View {
   within = lifted % frames_per_motion
   last = close_up(cord.still(cord.frame_after(lifted - within)).beads)

@@ -4,7 +4,7 @@ import ../knots/diagram { Diagram }
 import ../shapes/point { Point }
 import ../shapes/readable { cord_width, gap_width, is_as_promised }
 import ../tangles/cord { Cord, Still, moves_due }
-import ../tangles/lifts { can_be_lifted, frames_to_lift, is_stop }
+import ../tangles/lifts { can_be_lifted, frames_to_lift, is_fair_at, is_stop }
 import ../tangles/motion { Grip, frames_per_motion }
 import ../tangles/twins { Twins, differ_only_at }
 
@@ -97,4 +97,8 @@ pub proof fn a_lift_gives_nothing_away(twins: Twins, lifted: Size) {
   claim if is_stop(lifted) and scene(twins.free, lifted, lifted: lifted) returns free {
     is_as_promised(free.beads) and free.held is none
   }
+
+  prove is_fair_at(twins, lifted)
+  prove twins.knotted.frame_after(lifted) >= frames_per_motion
+    and twins.free.frame_after(lifted) >= frames_per_motion
 }

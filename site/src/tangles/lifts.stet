@@ -17,6 +17,10 @@ pub fn is_stop(lifted: Int) -> Bool { lifted % frames_per_motion == 0 }
 // The tangler isn't trusted for this. Every frame that lifting can reach is looked at.
 pub fn can_be_lifted(twins: Twins) -> Bool {
   claim if result {
+    twins.free.motions.size >= twins.knotted.motions.size > bare_motions
+  }
+
+  claim if result {
     every lifted in 0..=frames_to_lift(twins) { is_fair_at(twins, lifted) }
   }
 
