@@ -195,6 +195,14 @@ test "in any window, the longest verdicts of practice are in view, and clear of 
   }
 }
 
+test "the report opens at its top, though a phone has to scroll to its button" {
+  tab = open_tab("/")
+  tab.resize(320, 568)
+  tab.scroll_by(css(".lead"), 0.0, 300.0)
+  tab.click("Practice")
+  expect tab.bounding_box("Back to the start").y >= 0.0
+}
+
 test "the report fits the smallest phone, with every kind mastered" {
   rows = Loop.all.map(kind => `["KIND",{"level":5,"is_mastered":true}]`.replace("KIND", kind.name))
   tab = open_report(`{"standings":[` + rows.join(",") + `]}`)
