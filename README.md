@@ -102,16 +102,37 @@ A proof here is about calls that return, and none says what a view draws. The pr
 - Checked as a saved record is read: one whose counts can't be true is set aside. Its best score is taken on trust.
 - Only tested: the clock, the total score, how each kind of loop is recognized, saving, and all that the page shows.
 
+**All that's said above of answers, gaps, captions and matching holds in practice too.**
+- Checked on every deal: a practice cord has the kind and the number of crossings of the level that its answer counts at, and is a pair just at level 5. It's proved that no other can be asked. That the table is the one above is only tested.
+- Proved: its answer is what its coin says, and its tangle doesn't depend on the coin. The coin and the tangle's seed are two draws of the browser's random numbers, whose fairness is taken on trust.
+- Only tested: that the windows above have room for the largest close-up with "Lift a loop" and "Stop practicing" in view, and for the longest verdicts. Where a verdict's extra sentence doesn't fit, the mat shrinks as it appears. The two scripts also read each stop from screenshots, and drag through lifted reveals.
+
+**Lifting never gives the answer away.**
+- Checked on every deal: at every frame that lifting can reach, the twins have the same shape and differ at just one crossing. Each stop passes the same check of readability as a question, and the last has as many crossings as the bare knot.
+- Proved: lifting can't go past those frames. At each of them a cord's scene is the same as its twin's but for one crossing, with full gaps and no stamp.
+- Only tested: that the page adds no hint of its own, as by its close-up or its button. A cord and its twin are lifted side by side, and have to show the same words, classes, styles and lines, but for one bridge. Also that a lift takes one loop and ends at a stop, which gets a close-up of its own.
+
+**A level rises by one, only after three unaided right answers at that level with no wrong one between.**
+- Proved: that rule, within one visit, and that mastering takes the same run at level 5. A cord is answered once, and each answer changes the level and the run just as "Practice" above says.
+- Proved: an answer that counts sets its kind's saved level to the visit's, and leaves the other kinds alone. Only a full run at level 5 marks mastery, and no answer clears it.
+- With two tabs open, the saved level can move by more than one, since the last save stands.
+- Only tested: that the page reports each lift and answer, saves them, and holds its top back until the verdict.
+
+**Practice never changes the best score, the counts or the played games, and a game never changes a level.**
+- Levels are saved under a key of their own, which only practice and "Forget my record" write. If they can't be read, they're set aside and the rest of the record is kept.
+- Only tested: that each leaves the other's saved text exactly as it was.
+
 ## The code
 
 | In site/src | |
 |-|-|
 | knots/ | Crossings, the moves, and each cord's history. knots/proof/ has the coloring proof |
 | shapes/ | Curves, where they cross, when they can be read, and how they settle |
-| tangles/ | Making twins, and recording their motions |
-| game/ | Rounds, scoring, the player's record, and the page's sentences |
+| tangles/ | Making twins, recording their motions, and checking that they can be lifted |
+| game/ | Rounds, scoring, practice and its levels, the player's record, and the page's sentences |
 | pictures/ | The scene, which is all that a picture may know of a cord, and how it's drawn |
 | screens/ | The views |
 | session.stet, memory.stet, links.stet | The game in progress, what's saved, and challenge links |
+| practice_session.stet, chance.stet | The practice in progress, and its random draws |
 
 The page uses Stet's look, icons, dialog and the key caps of shortcuts. It waits for the answer keys on the window, since a shortcuts listener on the question would hear them only while the focus was inside it. It leaves out extra/data_table, since the five kinds of loop are a ranked list of pictures and bars, with nothing to sort or filter. It leaves out toasts, since a copied link has to stay in view in case the copy failed.
