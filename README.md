@@ -46,7 +46,7 @@ It's written in Stet, whose pages are experimental. It has only been tried in Ch
 
 **Lifting.** While a question is open, "Lift a loop" or L pulls out the loop that was made last, on both twins of a pair, until only the bare knot or its lookalike is left. A press during a lift is ignored. Once a lift has begun, a right answer leaves the level and the run alone, and a wrong one counts as usual. The pull goes on from where the lifting got to. Games have no lifting.
 
-**Leaving and saving.** "Stop practicing" goes back to the report that practice was started from, which may be a game's results. An unanswered cord counts neither way. Levels and mastery are saved with each answer that counts, before its verdict. Runs aren't saved. "Forget my record" clears levels and mastery too.
+**Leaving and saving.** "Stop practicing" goes back to the report that practice was started from, which may be a game's results. It takes a press at once, even in a screen's first 350 ms. An unanswered cord counts neither way. Levels and mastery are saved with each answer that counts, before its verdict. Runs aren't saved. "Forget my record" clears levels and mastery too.
 - Between two tabs, the level saved last stands. A tab keeps to the level at its top, and each answer that counts there saves that kind's level, even if it hasn't changed. So the saved level can jump to that tab's, even after the record was forgotten in another.
 - Such an answer leaves the other kinds alone, and neither takes a mastery away nor brings a forgotten one back.
 
