@@ -10,6 +10,7 @@ A tangled pair of earphones lies on a mat. You have a few seconds to say whether
 - The results show how often you took a free cord for a knot, by its round's kind of loop: curls, twists, folds, coils or slip loops. Only free cords that you answered in time count. The counts, your best score and which games you've played are kept in your browser.
 - "Practice" works at one kind of loop, through five levels, and lets you lift loops off a cord with L.
 - "Challenge a friend" copies a link that deals the same cords. Reloading leaves the game that you're in.
+- "Share this cord" copies a link to just one round of it.
 
 It's written in Stet, whose pages are experimental. It has only been tried in Chromium, and it can't be played without seeing the picture.
 
@@ -28,7 +29,16 @@ It's written in Stet, whose pages are experimental. It has only been tried in Ch
 
 **The page doesn't say what fooled you.** A mistake is counted under its round's kind of loop, but a count can't say which loop fooled the player. Every free cord also holds its twin's knot with one crossing switched, which can look like a fold or a slip loop, and the twins of a pair have the same loops. So a reveal only says which loops the cord had.
 
-**A link needn't outlast a new version.** It holds only the game's number, so a version with a changed tangler can deal it different tangles. That number would still be a replay for anyone who had played it.
+**A link needn't outlast a new version.** It holds only the game's number and any round, so a version with a changed tangler can deal it different tangles. That number would still be a replay for anyone who had played it.
+
+## Sharing one cord
+
+In the results, a cord that's picked to pull again has "Share this cord". It copies the game's link with the round added, counting from 1, as in `?game=4242&round=10`, and shows the link until that cord is closed. Practice cords have no link.
+
+Such a link opens straight on that round's question, with no clock, points or lifting. After the verdict, "Back to the start" opens the ordinary first screen and leaves the link behind. Opening the link again asks the same question again.
+- A round that isn't written as a whole number from 1 to 12 is ignored, which leaves an ordinary link to the game. A round without a valid game opens the ordinary first screen.
+- Answering never changes the best score, the counts or the levels.
+- **Answering does make that game a replay,** since this browser has then answered one of its rounds. Otherwise twelve links would give away every answer of a game that still counted. Only looking at the question marks nothing, as in a game.
 
 ## Practice
 
