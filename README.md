@@ -114,7 +114,8 @@ A proof here is about calls that return, and none says what a view draws. The pr
 
 **All that's said above of answers, gaps, captions and matching holds in practice too.**
 - Checked on every deal: a practice cord has the kind and the number of crossings of the level that its answer counts at, and is a pair just at level 5. It's proved that no other can be asked. That the table is the one above is only tested.
-- Proved: its answer is what its coin says, and its tangle doesn't depend on the coin. The coin and the tangle's seed are two draws of the browser's random numbers, whose fairness is taken on trust.
+- Proved: its answer is what its coin says, and its tangle doesn't depend on the coin. The coin and the tangle's seed are two draws of the browser's random numbers.
+- Only tested: that the coin is fair, over 20,000 tosses, and that about half of 300 cords that the page shows are knots. The tests have random numbers of their own, so the browser's are taken on trust.
 - Only tested: that the windows above have room for the largest close-up with "Lift a loop" and "Stop practicing" in view, and for the longest verdicts. Where a verdict's extra sentence doesn't fit, the mat shrinks as it appears. The two scripts also read each stop from screenshots, and drag through lifted reveals.
 
 **Lifting never gives the answer away.**

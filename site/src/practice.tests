@@ -1,7 +1,7 @@
 // Page tests of practice, and its levels.
 import test_tabs { css, wait }
 import ./playing {
-  answer_cord, crossing_counts, open_report, points_of, practice, practice_at, row_for, say,
+  answer_cord, crossing_counts, go_on, open_report, points_of, practice, practice_at, row_for, say,
   shows_knot, text_of, wait_for_question,
 }
 
@@ -106,4 +106,27 @@ test "a level is saved as soon as it's answered, and a run isn't" {
   }
 
   expect row_for(tab, "twists") == "none judged yet, Level 1"
+}
+
+// The limits are over four standard deviations from a fair coin's average of 150, and further than
+// that from the 75 of a coin that gives one knot in four.
+test "about half of the cords that practice shows are knots" {
+  set_time_limit(240s)
+  tab = open_report()
+  var knots = 0
+  for _ in 1..=100 {
+    // A visit's first cord is dealt as it starts, and the others during a reveal.
+    practice(tab, "curls")
+    for cord in 1..=3 {
+      is_knot = shows_knot(tab)
+      if is_knot { knots += 1 }
+      if cord == 3 { break }
+      say(tab, not is_knot)
+      go_on(tab)
+    }
+
+    tab.click("Stop practicing")
+  }
+
+  expect 113 <= knots <= 187
 }
