@@ -1,9 +1,11 @@
 import widgets/dialog
 import ./chance { Chance, RealChance }
+import ./links
 import ./practice_session
 import ./screens/play { Play }
 import ./screens/practice_menu { PracticeMenu }
 import ./screens/practicing { Practicing }
+import ./screens/shared_cord { SharedCord }
 import ./screens/title { Title }
 import ./session
 
@@ -18,6 +20,8 @@ view Page() {
       <Practicing practice={practice}/>
     } else if session.current is some(game) {
       <Play game={game}/>
+    } else if links.linked_round() is some((number, round)) {
+      <SharedCord key="{number} {round}" number={number} round={round}/>
     } else if @shows_menu {
       <PracticeMenu on.back={@shows_menu = false}/>
     } else {

@@ -1,11 +1,15 @@
-// A link that names a game, so that a friend can play the same cords.
+// A link that names a game, or one round of it, so that a friend can play the same cords.
 import browser
 import router
-import ./game/rounds { GameNumber }
+import ./game/rounds { GameNumber, Round, round_named }
 
 pub fn linked_game() -> GameNumber? {
   text = try router.query("game")
   GameNumber.of(try text.to_int())
+}
+
+pub fn linked_round() -> (GameNumber, Round)? {
+  (try linked_game(), try round_named(try router.query("round")))
 }
 
 pub fn link_to(number: GameNumber) -> Text {

@@ -12,6 +12,14 @@ pub fn start_game(number: Int, button: Str = "Play") -> BrowserTab {
   tab
 }
 
+// Opens the link to one cord. Its round counts from 1.
+pub fn open_cord(number: Int, round: Int, browser: Str = "tab") -> BrowserTab {
+  tab = open_tab("/?game={number}&round={round}", browser: browser)
+  tab.set_frame_rate(5)
+  wait_for_question(tab)
+  tab
+}
+
 pub fn wait_for_question(tab: BrowserTab) {
   expect becomes_true(1s, () => tab.is_visible(css(".question")))
   wait(400ms)
@@ -74,9 +82,9 @@ pub fn play_through(tab: BrowserTab, wrong: [Int]) -> List<Bool> {
   knots
 }
 
-// Plays with the clock as far as this round's question, counting from 1.
-pub fn question_of(number: Int, round: Int) -> BrowserTab {
-  tab = start_game(number)
+// Plays as far as this round's question, counting from 1.
+pub fn question_of(number: Int, round: Int, button: Str = "Play") -> BrowserTab {
+  tab = start_game(number, button)
   for _ in 1..round {
     say(tab, true)
     go_on(tab)

@@ -1,7 +1,7 @@
 // The game that's being played.
 import worker
 import ./game/game { Call, Game }
-import ./game/rounds { GameNumber, deal, round_count }
+import ./game/rounds { GameNumber, Puzzle, Round, deal, round_count }
 import ./links
 import ./memory
 
@@ -50,10 +50,15 @@ action deal_ahead() {
   restart if running
 
   while next_to_deal() is some((number, round)) {
-    dealt = await worker.run(() => deal(number, round))
-    puzzle = dealt else deal(number, round)
+    puzzle = await deal_in_worker(number, round)
     if edit @current is some(game) { game.add_puzzle(puzzle) }
   }
+}
+
+// A game and a link to one of its cords both deal by this.
+pub fn deal_in_worker(number: GameNumber, round: Round) -> Puzzle {
+  dealt = await worker.run(() => deal(number, round))
+  dealt else deal(number, round)
 }
 
 fn next_to_deal() -> (GameNumber, Int)? {

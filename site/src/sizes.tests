@@ -1,10 +1,10 @@
 // Page tests in windows of many sizes.
-import test_tabs { BoundingBox, BrowserTab, css, open_tab }
+import test_tabs { BoundingBox, BrowserTab, css, open_blank_tab, open_tab }
 import ./measuring { dots_in, holds, projection }
 import ./pictures/reading { least_gap, passes_drawn }
 import ./playing {
   go_on, lift, open_report, points_of, bridges_of, practice_at, question_of, say, shows_knot,
-  start_game, practice, wait_for_question,
+  start_game, practice, wait_for_question, crossing_counts, open_cord,
 }
 import ./shapes/crossings { silhouette }
 import ./tangles/loops { Loop }
@@ -239,4 +239,35 @@ test "every screen of a game with a top score fits the smallest phone, either wa
   expect_no_overflow(tab)
   tab.click("Back to the start")
   expect_no_overflow(tab)
+}
+
+test "a link's pair can be read and answered on a small phone" {
+  set_time_limit(120s)
+  (width, height) = each((320, 568), (375, 553), (568, 320))
+  tab = open_blank_tab()
+  tab.resize(width, height)
+  tab.visit("/?game=4242&round=10")
+  wait_for_question(tab)
+  expect crossing_counts(tab) == [11, 11] and tab.is_visible("Game 4242 · round 10")
+  expect_question_in_view(tab, width, height)
+  expect_pair_readable(tab)
+  expect not tab.overflows_horizontally(css("html, h1"))
+  tab.press("b")
+  tab.click("Skip")
+  expect tab.is_visible("Right! B is the knot.") and tab.count(css(".points, .score")) == 0
+  expect not tab.overflows_horizontally(css("html, .exit"))
+}
+
+test "in any window, a link's cords and answers lie just where they did in the game" {
+  set_time_limit(240s)
+  round = each(1, 6)
+  (player, friend) = (question_of(999_999, round, "Play with no clock"), open_cord(999_999, round))
+  parts = css("main, header, .place, .whole, .choice")
+  for width in widths + [1280] {
+    for height in heights + [800] {
+      if not is_supported(width, height) { continue }
+      for tab in [player, friend] { tab.resize(width, height) }
+      expect friend.bounding_boxes(parts) == player.bounding_boxes(parts)
+    }
+  }
 }

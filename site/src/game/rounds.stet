@@ -27,6 +27,17 @@ pub const round_count = plans.size
 
 pub type Round = Int where 0 <= it < round_count
 
+// The round that a link names. Links count from 1.
+pub fn round_named(text: Str) -> Round? {
+  claim match text.to_int() {
+    some(n) if 1 <= n <= 12 => result is some(round) and round + 1 == n
+    else => result is none
+  }
+
+  number = try text.to_int()
+  if 1 <= number <= round_count { number - 1 } else { none }
+}
+
 // Everyone who plays the game with this number gets the same cords.
 pub type GameNumber = Int where 1 <= it <= 999_999
 
