@@ -21,6 +21,8 @@ pub fn new_game(number: GameNumber, is_timed: Bool) -> Game {
 
 pub fn note_answer(game: Game) { @saved.change(it => it.note_answer(game)) }
 
+pub fn note_shared_answer(number: GameNumber) { @saved.change(it => it.note_shared_answer(number)) }
+
 pub fn new_practice(kind: Loop) -> Practice {
   @saved_levels.read_again()
   Practice(kind, @saved_levels.value.standing(kind).level)

@@ -1,11 +1,14 @@
 // Page tests of opening a link to one cord.
-import test_tabs { BrowserTab, css, open_tab, wait }
+import test_tabs { BrowserTab, css, open_blank_tab, open_tab, wait }
 import ./playing {
   bridges_of, crossing_counts, open_cord, points_of, say, shows_knot, start_game, text_of,
-  wait_for_question,
+  wait_for_question, levels_slot, saved_level, row_for, play_through,
 }
 
 with test_tabs
+
+const record_slot = "knot-or-no-knot"
+const replay_warning = "You've played this game before, so it won't count toward your record."
 
 fn verdict_after(tab: BrowserTab, key: Str) -> Text {
   tab.press(key)
@@ -102,4 +105,75 @@ test "a round that isn't a whole number from 1 to 12 leaves an ordinary link to 
 test "a round without a valid game opens the ordinary first screen" {
   tab = open_tab(each("/?round=3", "/?game=0&round=3", "/?game=1000000&round=3"))
   expect tab.is_visible("Play") and tab.count(css(".note")) == 0
+}
+
+// The text that's saved for a best of 1,400, folds at 2 of 3 and these games played.
+fn saved_record(played: Str) -> Text {
+  form = `{"best_score":1400,"tallies":[["fold",{"seen":3,"mistaken":2}]],"played":[GAMES]}`
+  form.replace("GAMES", played)
+}
+
+fn open_with_record(address: Str) -> BrowserTab {
+  tab = open_blank_tab()
+  tab.store(:local, record_slot, saved_record("5"))
+  tab.store(:local, levels_slot, saved_level(:fold, 3))
+  tab.visit(address)
+  wait_for_question(tab)
+  tab
+}
+
+test "a reload asks the same question again, and neither answer changes the best or the report" {
+  set_time_limit(120s)
+  tab = open_with_record("/?game=77&round=7")
+  cord = cords_in(tab)
+  expect crossing_counts(tab) == [8] and verdict_after(tab, "n") == "Wrong. It's a knot."
+  tab.reload()
+  wait_for_question(tab)
+  expect cords_in(tab) == cord and verdict_after(tab, "k") == "Right! It's a knot."
+  tab.click("Back to the start")
+  expect tab.is_visible("Your best is 1,400 points.")
+  tab.click("Practice")
+  expect row_for(tab, "folds") == "2 of 3, Level 3"
+}
+
+test "an answer that a game would count saves only that the game has been played" {
+  set_time_limit(120s)
+
+  // These are a free cord with folds, a pair with folds, and the last round.
+  tab = open_with_record("/?game=4242&round={each(2, 10, 12)}")
+  expect tab.stored(:local, record_slot) == saved_record("5")
+  say(tab, each(true, false))
+  expect tab.stored(:local, record_slot) == saved_record("5,4242")
+  tab.click("Skip")
+  tab.click("Back to the start")
+  expect tab.stored(:local, record_slot) == saved_record("5,4242")
+  expect tab.stored(:local, levels_slot) == saved_level(:fold, 3)
+}
+
+test "a cord's answer makes its game a replay, so its links can't be used to win a best score" {
+  set_time_limit(120s)
+  cord = open_cord(4242, 2)
+  game = open_tab("/?game=4242")
+  game.set_frame_rate(5)
+  expect not game.is_visible(replay_warning)
+  cord.click("Knot")
+  expect game.is_visible(replay_warning) and not open_tab("/?game=4243").is_visible(replay_warning)
+  game.click("Play")
+  wait_for_question(game)
+  _ = play_through(game, wrong: [])
+  expect text_of(game, ".best") == "2,400 points. A replay doesn't count toward your record."
+  expect game.texts(css(".tally")) == List.filled(5, "none judged yet")
+}
+
+test "answering keeps what another tab has saved, even if this tab wasn't told of it" {
+  tab = open_cord(4242, 2)
+  tab.store(:local, record_slot, saved_record("5"), is_heard: false)
+  tab.click("Knot")
+  expect tab.stored(:local, record_slot) == saved_record("5,4242")
+}
+
+test "a link's cord can be answered when nothing can be saved" {
+  tab = open_cord(4242, 2)
+  tab.set_storage_full(true)
+  expect verdict_after(tab, "n") == "Right! It falls free."
 }

@@ -66,6 +66,19 @@ pub fn Record.note_answer(edit self, game: Game) {
   }
 }
 
+// Notes an answer to one of this game's cords that a link dealt on its own.
+pub fn Record.note_shared_answer(edit self, number: GameNumber) {
+  claim identical(self, Record { ..old self, played: @played })
+  claim every other: GameNumber {
+    @played.has(other) == (other == number or old @played.has(other))
+  }
+
+  // The player now knows one of its answers, so the game can't count any more.
+  claim @new_game(number, is_timed: true).is_replay
+
+  @played.add(number)
+}
+
 fn Record.count(edit self, kind: Loop, was_fooled: Bool) {
   spec before = old @tally(kind)
   claim if before.seen < most_seen {

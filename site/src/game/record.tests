@@ -26,7 +26,12 @@ test "loops are ranked by how often they fool, and not by how many times" {
 type Tab = Int where 0 <= it < 2
 type FewGames = Int where 1 <= it <= 3
 type Rounds = Int where 1 <= it <= 12
-type Step = start(Tab, FewGames, is_timed: Bool) | answer(Tab, Call, Rounds) | forget
+
+type Step =
+  | start(Tab, FewGames, is_timed: Bool)
+  | answer(Tab, Call, Rounds)
+  | share(FewGames)
+  | forget
 
 test "a game that had been answered when it was started never changes the record" (
   steps: List<Step>,
@@ -54,6 +59,12 @@ test "a game that had been answered when it was started never changes the record
           is_same = (record.best_score, record.tallies) == (before.best_score, before.tallies)
           if tabs[tab].1 { expect is_same } else if call != :too_slow { expect not is_same }
         }
+      }
+      :share(number) => {
+        before = (record.best_score, copy record.tallies)
+        record.note_shared_answer(number)
+        answered.push(number)
+        expect (record.best_score, record.tallies) == before
       }
       :forget => (record, answered) = (Record {}, [])
     }

@@ -2,6 +2,7 @@
 import ../game/game { Call }
 import ../game/rounds { GameNumber, Puzzle, Round }
 import ../links
+import ../memory
 import ../session
 import ./question { Question }
 import ./reveal { Reveal }
@@ -13,7 +14,12 @@ pub view SharedCord(number: GameNumber, round: Round) {
   task deal_cord { @puzzle = await session.deal_in_worker(number, round) }
 
   fn answer(call: Call) {
-    if @call is none { @call = call }
+    // It saves nothing, but for noting that the game has been played.
+    claim never uses Storage.set except [memory.note_shared_answer]
+
+    if @call is not none { return }
+    @call = call
+    memory.note_shared_answer(number)
   }
 
   <header><h1>"Game {number} · round {round + 1}"</h1></header>
