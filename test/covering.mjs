@@ -59,7 +59,7 @@ async function drag(stride) {
     const mat = place.getBoundingClientRect();
     if (!sights.every((sight) => holds(mat, sight))) return "a crossing or the ring is cut off";
     if (!place.querySelector(".caption")?.checkVisibility()) return "there's no caption";
-    const labels = [...place.querySelectorAll(".name, .caption"), ...document.querySelectorAll(".words")];
+    const labels = [...place.querySelectorAll(".name, .caption"), ...document.querySelectorAll(".words, dialog .notice")];
     for (const label of labels) {
       const box = label.getBoundingClientRect();
       const says = `"${label.textContent}"`;
@@ -119,11 +119,14 @@ await withTab(process.env.SITE, async (tab) => {
       await tab.click(".exit");
     }
 
-    // The results have a smaller reveal, in a dialog.
+    // The results have a smaller reveal, in a dialog. A shared link makes it smaller again.
     for (const round of [5, 10]) {
       await tab.click(`.tile:nth-child(${round})`);
       await tab.waitFor(".reveal");
       await dragInEachWindow(tab, `game ${game}, the review of round ${round}`);
+      await tab.click(".share");
+      await tab.waitFor(".address");
+      await dragInEachWindow(tab, `game ${game}, round ${round} once it's shared`);
       await tab.click(".exit");
     }
   }

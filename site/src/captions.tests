@@ -11,7 +11,7 @@ with test_tabs
 const crossing_reach = 20.0
 const ring_reach = 34.0
 
-fn expect_nothing_covered(tab: BrowserTab, place: Int) {
+pub fn expect_nothing_covered(tab: BrowserTab, place: Int) {
   within = ".place:nth-child({place})"
   drawn = projection(tab, place)
   var sights = crossings(dots_in(tab, place)).map(met => drawn.around(met.spot, crossing_reach))

@@ -1,7 +1,7 @@
 // A link that names a game, or one round of it, so that a friend can play the same cords.
 import browser
 import router
-import ./game/rounds { GameNumber, Round, round_named }
+import ./game/rounds { GameNumber, Round, round_name, round_named }
 
 pub fn linked_game() -> GameNumber? {
   text = try router.query("game")
@@ -14,6 +14,10 @@ pub fn linked_round() -> (GameNumber, Round)? {
 
 pub fn link_to(number: GameNumber) -> Text {
   "{window.location.origin}{window.location.pathname}?game={number}"
+}
+
+pub fn link_to_round(number: GameNumber, round: Round) -> Text {
+  "{link_to(number)}&round={round_name(round)}"
 }
 
 // Once a linked game has been played, the next one should be new.

@@ -27,7 +27,13 @@ pub const round_count = plans.size
 
 pub type Round = Int where 0 <= it < round_count
 
-// The round that a link names. Links count from 1.
+// Links count rounds from 1.
+pub fn round_name(round: Round) -> Text {
+  claim round_named(result) == some(round)
+
+  "{round + 1}"
+}
+
 pub fn round_named(text: Str) -> Round? {
   claim match text.to_int() {
     some(n) if 1 <= n <= 12 => result is some(round) and round + 1 == n

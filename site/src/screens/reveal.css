@@ -1,7 +1,7 @@
 .reveal { grid-template: "words exit" 1fr "tools exit" auto / minmax(0, 1fr) 13rem; gap: 0.25rem 2.25rem }
 
-/* If a verdict's extra sentence doesn't fit the frame, the mat gives way. */
-.round:has(.news) { grid-template-rows: minmax(0, 1fr) minmax(var(--panel), auto) }
+/* If a verdict's extra sentence or a shared link doesn't fit the frame, the mat gives way. */
+.round:has(.news, .shareable) { grid-template-rows: minmax(0, 1fr) minmax(var(--panel), auto) }
 
 .words { grid-area: words; display: flex; flex-wrap: wrap; align-items: baseline; gap: 0.1rem 0.75rem }
 .words p { flex-basis: 100%; color: var(--faint); line-height: 1.3 }
@@ -15,10 +15,15 @@
 
 .exit { grid-area: exit; height: 4.25rem; border-radius: 1rem; font-size: 1.25rem }
 
+/* The notice of a shared link goes above the buttons, so that they stay still when it appears. */
+.shareable { grid-template-areas: "notice notice" "words share" "tools exit"; grid-template-rows: auto 1fr auto }
+.shareable .exit { height: 2.5rem }
+
 @media (width < 46rem) and (orientation: portrait) {
   .reveal { grid-template: "words" 1fr "tools" auto "exit" 3.25rem / minmax(0, 1fr); gap: 0.5rem }
+  .shareable { grid-template: "words words" 1fr "tools tools" auto "notice notice" auto "share exit" 3.25rem / 1fr 1fr }
   .words p, .news { font-size: 0.9rem }
-  .exit { height: 100% }
+  .reveal .exit { height: 100% }
 }
 
 @media (height < 32rem) and (orientation: landscape) {

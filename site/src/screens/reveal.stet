@@ -1,15 +1,16 @@
 // A round once it's answered: the cord is pulled, and then the player can go back and forth.
 import icons { Icon }
 import ../game/game { Call, is_right }
-import ../game/rounds { Puzzle }
+import ../game/rounds { GameNumber, Puzzle, Round }
 import ../game/words
 import ./frames { Stopwatch, frames_pulled, prefers_stillness }
 import ./mat { Mat, frames_to_pull }
 import ./readiness { readiness }
+import ./share { Share }
 
 // `exit` labels the button that leaves. `on.verdict` is sent when the result is first shown. In a
 // review the player knows it already, so it isn't held back. `points` and `news` go beside it. The
-// first pull goes on from `lifted`.
+// first pull goes on from `lifted`. If the cord can be shared, `source` is its game and round.
 pub view Reveal(
   puzzle: Puzzle,
   call: Call,
@@ -18,6 +19,7 @@ pub view Reveal(
   news: Str = "",
   lifted: Int = 0,
   is_review: Bool = false,
+  source: (GameNumber, Round)? = none,
   on.verdict,
   on.exit,
 ) {
@@ -62,7 +64,7 @@ pub view Reveal(
 
   <section class="round" aria-label="Reveal">
     <Mat puzzle={puzzle} undone={@undone} lifted={lifted} shows_twin={@shows_twin}/>
-    <div class="panel reveal">
+    <div class="panel reveal" class.shareable={source is not none}>
       <div class="words" role="status">
         if @has_verdict {
           <h2 class={if is_right(puzzle, call) { "right" } else { "wrong" }}>
@@ -107,6 +109,9 @@ pub view Reveal(
           </button>
         }
       </div>
+      if source is some((number, round)) {
+        <Share number={number} round={round} is_ready={@controls.is_ready}/>
+      }
       if @has_verdict {
         <button
           class="primary exit"

@@ -62,6 +62,7 @@ pub view Summary(game: Game) {
           points={game.answers[round].points}
           exit="Close"
           is_review={true}
+          source={(game.number, round)}
           on.exit={@reviewed = none}
         />
       </dialog.Dialog>

@@ -1,0 +1,69 @@
+#!/usr/bin/env node
+// Shares a cord on the smallest phone, in a browser that refuses to copy. The link then has to be
+// copied by hand, so this fails unless all of it is in view and can be selected.
+import assert from "node:assert/strict";
+import { withTab } from "./browser/chromium.mjs";
+
+const [width, height] = [320, 568];
+
+// The page ignores a press that comes too soon.
+const pause = () => new Promise((resolve) => setTimeout(resolve, 400));
+
+// Presses with the mouse, which only reaches what's in view and on top.
+async function press(tab, selector) {
+  const spot = await tab.run((wanted) => {
+    const [box] = document.querySelector(wanted).getClientRects();
+    return { x: box.x + box.width / 2, y: box.y + box.height / 2 };
+  }, selector);
+
+  for (const type of ["mousePressed", "mouseReleased"]) {
+    await tab.send("Input.dispatchMouseEvent", { type, ...spot, button: "left", clickCount: 1 });
+  }
+}
+
+// This runs in the page.
+function look() {
+  const [dialog, notice, mat] = ["dialog", "dialog .notice", ".mat"].map((part) => document.querySelector(part));
+  const words = new Range();
+  words.selectNodeContents(notice);
+  const overflows = (part) => part.scrollWidth > part.clientWidth;
+  return {
+    origin: location.origin,
+    notice: notice.textContent,
+    selected: getSelection().toString(),
+    words: words.getBoundingClientRect().toJSON(),
+    dialog: dialog.getBoundingClientRect().toJSON(),
+    mat: mat.getBoundingClientRect().toJSON(),
+    scrollsSideways: [document.documentElement, dialog, notice].some(overflows),
+  };
+}
+
+await withTab(process.env.SITE, async (tab) => {
+  const features = [{ name: "prefers-reduced-motion", value: "reduce" }];
+  await tab.send("Emulation.setEmulatedMedia", { features });
+  await tab.send("Emulation.setDeviceMetricsOverride", { width, height, deviceScaleFactor: 2, mobile: false });
+  await tab.send("Browser.setPermission", { permission: { name: "clipboard-write" }, setting: "denied" });
+  await tab.visit("/?game=77");
+  await tab.click(".title button:not(.primary)");
+  for (let round = 1; round <= 12; round++) {
+    await tab.waitFor(".question");
+    await pause();
+    await tab.click(".choice");
+    await tab.click(".exit");
+  }
+
+  await tab.click(".tile:nth-child(12)");
+  await tab.waitFor(".share:not([inert])");
+  await press(tab, ".share");
+  await tab.waitFor(".address");
+  await press(tab, ".address");
+
+  const { origin, notice, selected, words, dialog, mat, scrollsSideways } = await tab.run(look);
+  const link = `${origin}/?game=77&round=12`;
+  assert.equal(notice, `Send this link, which deals this cord: ${link}`);
+  assert.equal(selected, link);
+  assert(!scrollsSideways, "something scrolls sideways");
+  assert(0 <= dialog.left && dialog.right <= width && dialog.bottom <= height, "the dialog is cut off");
+  assert(dialog.left <= words.left && words.right <= dialog.right && words.bottom <= dialog.bottom, "the link is cut off");
+  assert(mat.bottom <= words.top, "the notice lies on the mat");
+});
