@@ -33,7 +33,7 @@ It's written in Stet, whose pages are experimental. It has only been tried in Ch
 
 ## Sharing one cord
 
-In the results, a cord that's picked to pull again has "Share this cord". It copies the game's link with the round added, counting from 1, as in `?game=4242&round=10`, and shows the link until that cord is closed. Practice cords have no link.
+In the results, a cord that's picked to pull again has "Share this cord". It copies the game's link with the round added, counting from 1, as in `?game=4242&round=10`, and shows the link until that cord is closed. A press on the link selects all of it. Practice cords have no link.
 
 Such a link opens straight on that round's question, with no clock, points or lifting. After the verdict, "Back to the start" opens the ordinary first screen and leaves the link behind. Opening the link again asks the same question again.
 - A round that isn't written as a whole number from 1 to 12 is ignored, which leaves an ordinary link to the game. A round without a valid game opens the ordinary first screen.
@@ -133,6 +133,16 @@ A proof here is about calls that return, and none says what a view draws. The pr
 - Levels are saved under a key of their own, which only practice and "Forget my record" write. If they can't be read, they're set aside and the rest of the record is kept.
 - Only tested: that each leaves the other's saved text exactly as it was.
 
+**A cord's link shows exactly what that round showed, with A and B in the same order, and has the same right answer.**
+- Proved: a round's tangle, its answer and the order of its twins follow from the game's number and the round alone. The round that's written for a link reads back as the same one, and a round is read just when it's a number from 1 to 12.
+- Only tested: that the page puts those numbers in the address, and deals by them. Every round of two games is compared with its link, line for line, and the cords and answers have to lie in the same places in windows of many sizes. So what's said above of gaps and captions holds for a link too.
+- Only tested: that the link's notice covers nothing. The mat shrinks to make room for it. test/sharing.mjs selects the link in a browser that refuses to copy.
+
+**Answering a shared cord never changes the best score, the counts or the levels.**
+- Proved: noting its answer marks its game as played, and no other, and leaves the rest of the record as it was. That game is then a replay.
+- Checked by the compiler: the code that takes the answer saves in no other way.
+- Only tested: that the page saves just that change, to the newest record, and leaves the levels' saved text as it was.
+
 ## The code
 
 | In site/src | |
@@ -143,7 +153,7 @@ A proof here is about calls that return, and none says what a view draws. The pr
 | game/ | Rounds, scoring, practice and its levels, the player's record, and the page's sentences |
 | pictures/ | The scene, which is all that a picture may know of a cord, and how it's drawn |
 | screens/ | The views |
-| session.stet, memory.stet, links.stet | The game in progress, what's saved, and challenge links |
+| session.stet, memory.stet, links.stet | The game in progress, what's saved, and links to a game or a cord |
 | practice_session.stet, chance.stet | The practice in progress, and its random draws |
 
 The page uses Stet's look, icons, dialog and the key caps of shortcuts. It waits for the answer keys on the window, since a shortcuts listener on the question would hear them only while the focus was inside it. It leaves out extra/data_table, since the five kinds of loop are a ranked list of pictures and bars, with nothing to sort or filter. It leaves out toasts, since a copied link has to stay in view in case the copy failed.
