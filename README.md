@@ -68,24 +68,33 @@ The code that pulls out loops only proposes motions. Each is watched at every fr
 
 ## The rules that it keeps
 
-A proof here is about calls that return, and none says what a view draws. The proofs take a shape's crossings from the code that finds them. That code, and its angles and distances, are only tested.
+Some words that are used below:
+- A cord's shape is a string of points, called *beads*, that lie on a *table*.
+- A *motion* is one step of the tangling, such as making a loop. It's drawn as 42 *frames*.
+- A *scene* is what the page is given to draw one frame from.
+- The *coin* is the random draw that decides whether a lone cord, or cord A of a pair, is the knot.
+
+These gaps are shared by all the rules:
+- No proof says what the page shows, or what a button or a key does. So the picture, the verdict and the words of the final stamp, "Knot" or "No knot", are only tested.
+- Finding a shape's crossings, and measuring their angles and distances, is only tested. The proofs trust those findings.
+- No proof says that the code always finishes. That the search for a tangle succeeds is only tested.
 
 **Every answer is guaranteed by the recorded moves.**
-- Proved: each cord's crossings are what its recorded moves make of a plain cord or a known knot, and "knot" is marked right just when it began as a knot.
+- Proved: each cord's crossings are what its recorded moves make of a plain cord or a known knot. The answer that's marked right is true of a lone cord, and of cord A in a pair. That cord B is A's twin, so that just one of them is a knot, is only tested.
 - Proved: each move can be undone by its opposite, so a free cord's moves lead back to a straight one.
 - Proved: no sequence of these moves, however long, can take a known knot to a plain cord. The proof is by Fox colorings. That Reidemeister's moves are all that a real cord can do is his theorem, which is taken on trust. That the code allows every one of them is only tested.
-- Proved: the moves that a cord's motions show are just those in its record, in the same order. The question's scene is exactly the tangle that was checked. At each frame of the reveal, what's on top comes from the moves so far, and it ends at the diagram that the cord began as, with the stamp that fits it.
+- Proved: the moves that a cord's motions show are just those in its record, in the same order. The question's scene is exactly the tangle that was checked. In each scene of the reveal, the moves say which strand is on top, and the last scene has the crossings that the cord began with.
 - Checked on every deal: the tangle's shape crosses itself where its record says, and so does every frame of a motion as it's watched. It's proved that nothing gets by without those checks.
 - Only tested: that crossings slide from frame to frame and never jump, that a motion's frames still match the record when it's played backward or on the other twin, that each motion starts where the last one ended, and that the SVG has the right strand on top. The tests read the drawn lines back, work out their knot determinant, and win whole games that way.
 
 **Exactly two strands meet at each crossing, with a readable gap.**
 - Proved: in the record, each crossing has just two strands, one over and one under.
-- Checked on every deal: crossings are at least four cord widths apart and no shallower than 40 degrees, strands that don't cross keep two and a half widths apart, and no loop lies round an end. It's proved that the check holds every question to those numbers, measured at the beads that make up its shape. While a cord is being pulled, its strands do slide together.
+- Checked on every deal: crossings are at least four cord widths apart and no shallower than 40 degrees, strands that don't cross keep two and a half widths apart, and no loop lies round an end. It's proved that the check holds every question to those numbers, measured at its beads. While a cord is being pulled, its strands do slide together.
 - Proved: a question's scene asks for a gap of half a cord width on each side of the upper strand, and no scene for less than half of that.
 - Only tested: that the smoother line that's drawn keeps the same angle and distance between crossings, and that the gap really shows. test/gaps.mjs plays the built site from screenshots, on five sizes of screen, and fails if a gap is faint or narrow, or if anything covers the tangle.
 
 **A question's gaps are at least two pixels wide, in a window of 320 by 568, 375 by 553, 568 by 320 or larger.**
-- Proved: the close-up of a tangle that lies on the table is at most 785 by 657, where a gap is 6. That the cord's two ends lie on the table is only tested.
+- Proved: if a cord keeps within the table's margins, its close-up is at most 785 by 657 units, and a gap is 6 of those units. That every cord keeps within them, and that the close-up shows the whole tangle, are only tested.
 - Only tested: that windows of those sizes, and those on each side of where the styles change, have room for a close-up that large, with the clock and the buttons in view. The sizes assume the browser's usual 16-pixel font.
 - Only tested: in a window where the whole table would have gaps under three pixels, a question is a close-up of its tangle.
 - The rule is for questions. On a small phone the reveal's words and controls take back some of the mat, so its gaps can be narrower.
@@ -99,18 +108,20 @@ A proof here is about calls that return, and none says what a view draws. The pr
 - Checked on every deal: twins have the very same shape, differ at exactly one crossing, and have the number of crossings that's set for their round. It's proved that no puzzle is dealt without passing these checks.
 - Proved: until it's pulled, a cord's scene is the same as its twin's but for that one crossing.
 - Proved: a round's answer is what its coin says.
-- Only tested: that the coin is fair, which is tried in every round of all 999,999 games, and that the search for a tangle succeeds.
+- Only tested: that the coin is fair, which is tried in every round of all 999,999 games.
 - Only tested: that the page adds no hint of its own. Two games with opposite answers in every round have to show the same words, classes and styles.
 - Only tested: that the coin is unrelated to the tangle's shape. They come from different draws of one random generator, and the first round of 600 games is compared by five measures of shape.
 
 **The score is fair.**
 - Proved: a round is answered once and can't be skipped. A right answer scores 100, and 10 for each second that the clock reports. Any other scores nothing, and isn't counted as right.
-- Proved: in a first play, an answer is counted for or against its round's loop just when it judged a free cord in time, and against it just when it was wrong. No other loop's count changes. Only the last answer of a timed first play changes the best score, to the higher of the two.
-- Proved: noting any answer marks its game as played, and no other. A new game is a replay just when it's marked, and stays so. Noting a replay's answer changes neither the best score nor any count. That the page notes each answer once, and starts each game from the newest saved record, is only tested.
+- Proved: in a first play, each free cord or pair that's answered in time adds one to its loop's count, and is a mistake if the answer was wrong. No other answer changes a count.
+- Proved: only finishing a timed first play changes the best score, which becomes the higher of the old best and the new score.
+- Proved: recording an answer marks its game as played, and no other. A game is a replay just when it was marked before it started, and a replay changes neither the best score nor any count. So a game that's under way still counts, even if its cords are then answered in another tab.
+- Only tested: that the page records each answer once, and starts each game from the newest saved record.
 - Proved: loops are ranked by the whole percentage of times that they fooled you, and the one that's named as your weakness has the highest.
 - Checked on every deal: on the knotted twin, a round's loops don't add up to a twist, a fold or a slip loop that isn't its kind, as two curls can to a twist. It's proved that no puzzle is dealt without this check. The free twin's switched crossing can still make one.
 - Checked as a saved record is read: one whose counts can't be true is set aside. Its best score is taken on trust.
-- Only tested: the clock, the total score, how each kind of loop is recognized, saving, and all that the page shows.
+- Only tested: the clock, the total score, how each kind of loop is recognized, and saving.
 
 **All that's said above of answers, gaps, captions and matching holds in practice too.**
 - Checked on every deal: a practice cord has the kind and the number of crossings of the level that its answer counts at, and is a pair just at level 5. It's proved that no other can be asked. That the table is the one above is only tested.
@@ -119,13 +130,15 @@ A proof here is about calls that return, and none says what a view draws. The pr
 - Only tested: that the windows above have room for the largest close-up with "Lift a loop" and "Stop practicing" in view, and for the longest verdicts. Where a verdict's extra sentence doesn't fit, the mat shrinks as it appears. The two scripts also read each stop from screenshots, and drag through lifted reveals.
 
 **Lifting never gives the answer away.**
-- Checked on every deal: at every frame that lifting can reach, the twins have the same shape and differ at just one crossing. Each stop passes the same check of readability as a question, and the last has as many crossings as the bare knot.
-- Proved: lifting can't go past those frames. At each of them a cord's scene is the same as its twin's but for one crossing, with full gaps and no stamp.
+- Checked on every deal: at every frame that lifting can reach, the twins have the same shape and differ at just one crossing. Each *stop*, where a lift ends, passes the same check of readability as a question, and the last has as many crossings as the bare knot.
+- Checked on every lift: it doesn't go past those frames.
+- Proved: at each of them, a cord's scene is the same as its twin's but for one crossing, and has full gaps.
 - Only tested: that the page adds no hint of its own, as by its close-up or its button. A cord and its twin are lifted side by side, and have to show the same words, classes, styles and lines, but for one bridge. Also that a lift takes one loop and ends at a stop, which gets a close-up of its own.
 
 **A level rises by one, only after three unaided right answers at that level with no wrong one between.**
-- Proved: that rule, within one visit, and that mastering takes the same run at level 5. A cord is answered once, and each answer changes the level and the run just as "Practice" above says.
-- Proved: an answer that counts sets its kind's saved level to the visit's, and leaves the other kinds alone. Only a full run at level 5 marks mastery, and no answer clears it.
+- Proved: the code that counts runs keeps that rule within one visit, and mastering takes the same run at level 5. That practice counts each unaided right answer by that code, and just once, is only tested.
+- Proved: a cord is answered once. A wrong answer goes down one level, never below 1, and ends the run. A right one after a lift changes neither.
+- Proved: saving an answer that counts sets its kind's level, and leaves the other kinds alone. It marks mastery only for a full run at level 5, and never clears it.
 - With two tabs open, the saved level can move by more than one, since the last save stands.
 - Only tested: that the page reports each lift and answer, saves them, and holds its top back until the verdict.
 
@@ -134,12 +147,12 @@ A proof here is about calls that return, and none says what a view draws. The pr
 - Only tested: that each leaves the other's saved text exactly as it was.
 
 **A cord's link shows exactly what that round showed, with A and B in the same order, and has the same right answer.**
-- Proved: a round's tangle, its answer and the order of its twins follow from the game's number and the round alone. The round that's written for a link reads back as the same one, and a round is read just when it's a number from 1 to 12.
+- Proved: a round's tangle, its answer and the order of its twins follow from the game's number and the round alone. A link's round is read back as it was written, and only a number from 1 to 12 is accepted.
 - Only tested: that the page puts those numbers in the address, and deals by them. Every round of two games is compared with its link, line for line, and the cords and answers have to lie in the same places in windows of many sizes. So what's said above of gaps and captions holds for a link too.
 - Only tested: that the link's notice covers nothing. The mat shrinks to make room for it. test/sharing.mjs selects the link in a browser that refuses to copy.
 
 **Answering a shared cord never changes the best score, the counts or the levels.**
-- Proved: noting its answer marks its game as played, and no other, and leaves the rest of the record as it was. That game is then a replay.
+- Proved: recording its answer marks its game as played, and no other, and leaves the rest of the record as it was. That game is a replay whenever it's next started.
 - Checked by the compiler: the code that takes the answer saves in no other way.
 - Only tested: that the page saves just that change, to the newest record, and leaves the levels' saved text as it was.
 
