@@ -37,3 +37,27 @@ These four slips were planted together in a copy, and `stet prove` still passed.
 - The stamps "Knot" and "No knot" are swapped.
 - One right answer in practice jumps from level 1 to level 5.
 - A tangle may lie nearer to the table's edge than the proof of the close-up's size assumes.
+
+## 2027-01-09, a second look, at f6d7d46
+
+No new bug was found. The code hasn't changed since the review above, so its bug and its questions still stand. This one looked where that one didn't, again only in Chromium.
+
+### What was tried
+
+- **Dealing in the browser.** The 480 cord links of games 2,001 to 2,040 drew the same shapes as a native build dealt, with the same verdicts and stamps.
+- **The coin from round to round.** Over all 999,999 games, the 4,096 patterns of twelve answers come evenly, and neighboring games don't copy each other's.
+- **Reveals.** In the 7,200 rounds of games 2,001 to 2,600, no loop passed round an end or left the table, placing the ring never panicked, and no tangle was dealt twice. Four reveals, two of them in the results' dialog with a shared link, were dragged through in 214 sizes of window. No caption covered a crossing, and no control was cut off.
+- **Touch,** which no test turns on. Questions, reveals, practice and the dialog fitted 128 sizes of window. Taps, two fingers at once and dragging the slider did no harm.
+- **The keyboard alone,** through rounds, the results, the dialog and practice, and with Enter or Space held across a change of screen.
+- **Losing work by accident.** Back and Forward between two games and a cord's link kept every answer. A double click on "Forget my record" erased nothing, even at 1280 by 1480, where "Forget" opens under the pointer. A drag that ended outside the dialog didn't close it.
+- **Slow and long.** With the processor slowed six times, all twelve clocks ran true to a tenth of a second. Practice survived 20 starts and stops on a slow network, and 400 cords in a row left it at 4 MB of memory.
+
+### For the owner to decide
+
+README.md names each of the first three gaps.
+
+1. **Should the answers stay in view with a larger font?** Set the browser's font to 20 pixels, and open `?game=22&round=6` at 568 by 320. Only the top edges of the answers show, and "Cord B" runs off the side. At 24 pixels neither shows until you scroll. Upright phones fit, though a gap falls to 1.9 pixels at 375 by 553 with the larger of those fonts.
+2. **Should the results outlast a reload?** Finish a game that wasn't opened by a link, and reload, as a phone may do while you're sending one of its cords. The first screen opens. The game's number was in neither the address nor the page, so unless you've already copied a link, its cords can't be seen or shared again.
+3. **How small may a cord be when it's pulled again from the results?** Play game 79 at 568 by 320, pick the twelfth cord, and move the slider to the start. Its gaps are 1.3 pixels wide, and 1.1 once it's shared. You accepted narrower gaps in a reveal, but this is where a player goes to study a mistake.
+4. **Should "Next cord" wait a moment after the verdict?** The focus moves to it from "Skip" as the pull ends. In `?game=77`, answer round 1, and press Enter to skip just too late, or press it twice. The verdict is gone before it can be read, and the next clock is running.
+5. **Must a slip loop look doubled?** Its tip and its icon show two sides that weave through the same strands together. In 799 of 1,200 slip rounds the knotted twin has no such loop, as in `?game=2013&round=5`, where it's a wide arc round a crossing. It does go over and under, and it backs out, so the answer is right.
