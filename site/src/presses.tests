@@ -1,6 +1,6 @@
 // Page tests of a press that was meant for the screen before.
 import test_tabs { BrowserTab, becomes_true, css, wait }
-import ./playing { start_game, text_of }
+import ./playing { open_cord, practice_at, question_of, start_game, text_of }
 
 with test_tabs
 
@@ -41,4 +41,56 @@ test "none of the reveal's controls takes a press as soon as it appears" {
   wait(400ms)
   tab.press("enter")
   expect text_of(tab, "main") != words
+}
+
+// Answers, and then presses a key twice during the pull. Returns the verdict that's left to read.
+fn verdict_after_two_presses(tab: BrowserTab, answer: Str, key: Str) -> Text {
+  tab.press(answer)
+  wait(1s)
+  expect tab.is_focused("Skip")
+  tab.press(key)
+  wait(150ms)
+  tab.press(key)
+  wait(2s)
+  text_of(tab, "h2:is(.right, .wrong)")
+}
+
+test "a second press that's meant for Skip leaves the verdict, and a third goes on" {
+  tab = start_game(77)
+  key = each("enter", "space")
+  expect verdict_after_two_presses(tab, "k", key) == "Right! It's a knot."
+  tab.press(key)
+  expect tab.is_visible("Will it pull into a knot?")
+  expect tab.attribute(css(".progress"), "aria-label") == "Round 2 of 12"
+}
+
+test "two presses leave the verdict of a last round, a link and a practice cord too" {
+  set_time_limit(120s)
+  exit = each("See how you did", "Back to the start", "Next cord")
+  (tab, answer) = match exit {
+    "See how you did" => (question_of(77, 12), "a")
+    "Back to the start" => (open_cord(77, 1), "k")
+    else => (practice_at(:curl, 1), "k")
+  }
+
+  expect verdict_after_two_presses(tab, answer, "enter") != "" and tab.is_focused(exit)
+}
+
+test "a press just as the pull ends by itself leaves the verdict" {
+  tab = start_game(77)
+  tab.press("k")
+  expect becomes_true(10s, () => tab.is_visible("Right! It's a knot."))
+  wait(50ms)
+  tab.press("enter")
+  wait(2s)
+  expect tab.is_visible("Right! It's a knot.")
+}
+
+test "stopping practice takes a press as soon as there's a verdict" {
+  tab = practice_at(:curl, 1)
+  tab.click("Knot")
+  tab.click("Skip")
+  wait(50ms)
+  tab.press_in("Stop practicing", "enter")
+  expect tab.is_visible(css(".report"))
 }
