@@ -94,3 +94,72 @@ test "stopping practice takes a press as soon as there's a verdict" {
   tab.press_in("Stop practicing", "enter")
   expect tab.is_visible(css(".report"))
 }
+
+type Ending = by_itself | skipped | dragged | without_motion
+type Press = enter | space | pointer
+
+// Answers, and returns at the moment that the verdict appears.
+fn reach_verdict(tab: BrowserTab, ending: Ending) {
+  tab.set_reduced_motion(ending == :without_motion)
+  tab.press("k")
+  match ending {
+    :by_itself => expect becomes_true(10s, () => tab.is_visible(css(".exit")))
+    :skipped => tab.click("Skip")
+    :dragged => {
+      wait(1s)
+      tab.type("How far it's pulled", "1")
+    }
+    :without_motion => {}
+  }
+}
+
+test "however a pull ends, a press leaves just if it begins 350 ms or more after the verdict" {
+  set_time_limit(240s)
+  tab = open_cord(77, 1)
+  (ending, press) = (each(Ending.all), each(Press.all))
+  (delay, is_held) = each((0ms, false), (340ms, false), (340ms, true), (360ms, false))
+  reach_verdict(tab, ending)
+
+  // The slider keeps the focus, for whoever is moving it by its keys.
+  if ending == :dragged { tab.focus("Back to the start") }
+  expect tab.is_focused("Back to the start")
+  wait(delay)
+  if press == :pointer {
+    tab.hover("Back to the start")
+    tab.pointer_down()
+    if is_held { wait(1s) }
+    tab.pointer_up()
+  } else {
+    tab.key_down(press.name)
+    if is_held {
+      wait(1s)
+      tab.key_repeat(press.name)
+    }
+
+    tab.key_up(press.name)
+  }
+
+  // A press that was dropped doesn't take effect later, or spoil the next one.
+  wait(2s)
+  expect tab.is_visible("Right! It's a knot.") == (delay < 350ms)
+  if delay < 350ms { tab.press("enter") }
+  expect tab.is_visible("Play")
+}
+
+test "a key that's held down on Skip doesn't go on to leave the verdict" {
+  tab = start_game(77)
+
+  // Only Chromium lets a held Space press whatever gets the focus, and this takes the test there.
+  _ = tab.bounding_box(css("main"))
+  key = each("enter", "space")
+  tab.press("k")
+  wait(1s)
+  tab.key_down(key)
+  for _ in 1..=20 {
+    wait(300ms)
+    tab.key_repeat(key)
+  }
+
+  tab.key_up(key)
+  expect tab.is_visible("Right! It's a knot.") and tab.is_focused("Next cord")
+}
