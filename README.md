@@ -6,6 +6,7 @@ A tangled pair of earphones lies on a mat. You have a few seconds to say whether
 - Four of the later rounds show near twins that differ at one crossing. Pick the knot, with A or B.
 - After each answer the cord is pulled. Drag the slider to go back and forth, or ask to see the cord's twin.
 - A question or a reveal ignores presses for its first 350 ms, since those were meant for the screen before.
+- The button that leaves a reveal also drops any press that begins within 350 ms of the verdict's first appearing, since that was meant for "Skip". It gets the focus at once, unless the slider was used.
 - A right answer scores 100, and 10 for each whole second left. You can also play with no clock, which sets no best score. The clock stops while the tab is hidden.
 - The results show how often you took a free cord for a knot, by its round's kind of loop: curls, twists, folds, coils or slip loops. Only free cords that you answered in time count. The counts, your best score and which games you've played are kept in your browser.
 - "Practice" works at one kind of loop, through five levels, and lets you lift loops off a cord with L.
@@ -56,7 +57,7 @@ Such a link opens straight on that round's question, with no clock, points or li
 
 **Lifting.** While a question is open, "Lift a loop" or L pulls out the loop that was made last, on both twins of a pair, until only the bare knot or its lookalike is left. A press during a lift is ignored. Once a lift has begun, a right answer leaves the level and the run alone, and a wrong one counts as usual. The pull goes on from where the lifting got to. Games have no lifting.
 
-**Leaving and saving.** "Stop practicing" goes back to the report that practice was started from, which may be a game's results. It takes a press at once, even in a screen's first 350 ms. An unanswered cord counts neither way. Levels and mastery are saved with each answer that counts, before its verdict. Runs aren't saved. "Forget my record" clears levels and mastery too.
+**Leaving and saving.** "Stop practicing" goes back to the report that practice was started from, which may be a game's results. It takes a press at once, even in the first 350 ms of a screen or a verdict. An unanswered cord counts neither way. Levels and mastery are saved with each answer that counts, before its verdict. Runs aren't saved. "Forget my record" clears levels and mastery too.
 - Between two tabs, the level saved last stands. A tab keeps to the level at its top, and each answer that counts there saves that kind's level, even if it hasn't changed. So the saved level can jump to that tab's, even after the record was forgotten in another.
 - Such an answer leaves the other kinds alone, and neither takes a mastery away nor brings a forgotten one back.
 
@@ -103,6 +104,9 @@ These gaps are shared by all the rules:
 - They have a strip along the top of the mat, and the picture below it holds every crossing and the whole ring. Only the final stamp leaves the strip, to lie beside the taut cord.
 - A question that needs the strip's height for its gaps takes it, and then its name lies under the cord. So on a small mat the cord shifts when it's answered. Otherwise it stays still, but for drawing back a little if the ring needs the room.
 - Only tested: all of this. test/covering.mjs drags the slider through every reveal of a game, in seven windows. The ring itself can pass over another crossing as the strands slide together.
+
+**Only "Stop practicing" can take you past a new verdict in its first 350 ms.**
+- Only tested: with Enter, Space and the pointer, pressed briefly or held, after a pull that ends by itself, by "Skip", by the slider or with reduced motion.
 
 **Knotted and unknotted puzzles are matched in crossing count, and nothing else gives the answer away.**
 - Checked on every deal: twins have the very same shape, differ at exactly one crossing, and have the number of crossings that's set for their round. It's proved that no puzzle is dealt without passing these checks.

@@ -104,11 +104,7 @@ await withTab(process.env.SITE, async (tab) => {
     await tab.visit(`/?game=${game}`);
     await tab.click(".title button:not(.primary)");
     for (let round = 1; round <= 12; round++) {
-      await tab.waitFor(".question");
-
-      // The page ignores an answer that comes too soon.
-      await new Promise((resolve) => setTimeout(resolve, 400));
-      await tab.click(".choice");
+      await tab.leaveBy(".choice");
       await tab.waitFor(".reveal");
       await dragInEachWindow(tab, `game ${game}, round ${round}`);
       if (await tab.run(() => document.querySelector("[aria-pressed]") !== null)) {
@@ -116,7 +112,7 @@ await withTab(process.env.SITE, async (tab) => {
         await dragInEachWindow(tab, `game ${game}, round ${round} with its twin`);
       }
 
-      await tab.click(".exit");
+      await tab.leaveBy(".exit");
     }
 
     // The results have a smaller reveal, in a dialog. A shared link makes it smaller again.
@@ -127,7 +123,7 @@ await withTab(process.env.SITE, async (tab) => {
       await tab.click(".share");
       await tab.waitFor(".address");
       await dragInEachWindow(tab, `game ${game}, round ${round} once it's shared`);
-      await tab.click(".exit");
+      await tab.leaveBy(".exit");
     }
   }
 

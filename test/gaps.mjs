@@ -149,9 +149,6 @@ function determinant([first, ...others]) {
 
 async function playRound(tab) {
   await tab.waitFor(".question");
-
-  // The page ignores an answer that comes too soon.
-  await new Promise((resolve) => setTimeout(resolve, 400));
   await answerRight(tab, await knotsShown(tab));
 }
 
@@ -169,10 +166,10 @@ async function knotsShown(tab) {
 }
 
 async function answerRight(tab, knots) {
-  await tab.click(`.choice:nth-of-type(${knots[0] ? 1 : 2})`);
+  await tab.leaveBy(`.choice:nth-of-type(${knots[0] ? 1 : 2})`);
   await tab.waitFor(".exit");
   assert.match(await tab.run(() => document.querySelector("h2").textContent), /^Right!/);
-  await tab.click(".exit");
+  await tab.leaveBy(".exit");
 }
 
 await withTab(process.env.SITE, async (tab) => {

@@ -6,9 +6,6 @@ import { withTab } from "./browser/chromium.mjs";
 
 const [width, height] = [320, 568];
 
-// The page ignores a press that comes too soon.
-const pause = () => new Promise((resolve) => setTimeout(resolve, 400));
-
 // Presses with the mouse, which only reaches what's in view and on top.
 async function press(tab, selector) {
   const spot = await tab.run((wanted) => {
@@ -46,10 +43,8 @@ await withTab(process.env.SITE, async (tab) => {
   await tab.visit("/?game=77");
   await tab.click(".title button:not(.primary)");
   for (let round = 1; round <= 12; round++) {
-    await tab.waitFor(".question");
-    await pause();
-    await tab.click(".choice");
-    await tab.click(".exit");
+    await tab.leaveBy(".choice");
+    await tab.leaveBy(".exit");
   }
 
   await tab.click(".tile:nth-child(12)");

@@ -1,6 +1,6 @@
 import test_tabs { becomes_true, css, open_tab, wait }
 import ./pictures/reading { dots_of }
-import ./playing { go_on, points_of, say, shows_knot, start_game, text_of }
+import ./playing { go_on, leave, points_of, say, shows_knot, start_game, text_of }
 
 with test_tabs
 
@@ -17,7 +17,7 @@ test "the clock counts down, and a right answer scores what's left on it" {
   say(tab, shows_knot(tab))
   tab.click("Skip")
   expect text_of(tab, ".points") == "+160"
-  tab.click("Next cord")
+  leave(tab)
   expect text_of(tab, ".score") == "160 points"
 }
 

@@ -1,8 +1,8 @@
 // Page tests of lifting a loop in practice.
 import test_tabs { BrowserTab, becomes_true, css, wait }
 import ./playing {
-  answer_cord, crossing_counts, levels_slot, lift, points_of, practice_at, say, shows_knot, text_of,
-  wait_for_question,
+  answer_cord, crossing_counts, leave, levels_slot, lift, points_of, practice_at, say, shows_knot,
+  text_of, wait_for_question,
 }
 
 with test_tabs
@@ -35,7 +35,7 @@ test "after a lift, a right answer doesn't count and a wrong one does" {
   tab.type("How far it's pulled", "0")
   expect picture_of(tab) == tangle and text_of(tab, ".caption") == "6 crossings"
 
-  tab.click("Next cord")
+  leave(tab)
   wait_for_question(tab)
   expect answer_cord(tab, true) == "Up to level 4."
   is_next_knot = shows_knot(tab)
@@ -74,7 +74,7 @@ test "a press that was meant for the screen before lifts nothing" {
   tab = practice_at(:curl, 1)
   tab.click("Knot")
   tab.click("Skip")
-  tab.click("Next cord")
+  leave(tab)
   expect tab.is_visible("Lift a loop")
   tab.press("l")
   wait(2s)

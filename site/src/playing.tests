@@ -59,10 +59,16 @@ pub fn say(tab: BrowserTab, is_knot: Bool) {
 
 pub fn text_of(tab: BrowserTab, selector: Str) -> Text { tab.texts(css(selector)).join(" | ") }
 
+// Leaves a reveal by this button, once its verdict is old enough for that.
+pub fn leave(tab: BrowserTab, exit: Str = "Next cord") {
+  wait(400ms)
+  tab.click(exit)
+}
+
 // Goes from a cord that's being pulled to the next question.
 pub fn go_on(tab: BrowserTab) {
   tab.click("Skip")
-  tab.click("Next cord")
+  leave(tab)
   wait_for_question(tab)
 }
 
@@ -78,7 +84,7 @@ pub fn play_through(tab: BrowserTab, wrong: [Int]) -> List<Bool> {
   }
 
   tab.click("Skip")
-  tab.click("See how you did")
+  leave(tab, "See how you did")
   knots
 }
 
@@ -127,7 +133,7 @@ pub fn answer_cord(tab: BrowserTab, is_right: Bool) -> Text {
   tab.click("Skip")
   expect text_of(tab, "h2").starts_with(if is_right { "Right!" } else { "Wrong." })
   news = text_of(tab, ".news")
-  tab.click("Next cord")
+  leave(tab)
   wait_for_question(tab)
   news
 }

@@ -1,8 +1,8 @@
 // Page tests of practice, and its levels.
 import test_tabs { css, wait }
 import ./playing {
-  answer_cord, crossing_counts, go_on, open_report, points_of, practice, practice_at, row_for, say,
-  shows_knot, text_of, wait_for_question,
+  answer_cord, crossing_counts, go_on, leave, open_report, points_of, practice, practice_at,
+  row_for, say, shows_knot, text_of, wait_for_question,
 }
 
 with test_tabs
@@ -24,7 +24,7 @@ test "practice has no clock or points, and a level goes up only with the third v
   wait(6s)
   expect text_of(tab, ".news") == "Up to level 2." and tab.count(css("h2.right")) == 1
   expect text_of(tab, "h1") == "Folds · level 2 · 0 of 3" and tab.count(css(".points")) == 0
-  tab.click("Next cord")
+  leave(tab)
   wait_for_question(tab)
   expect crossing_counts(tab) == [6]
 }

@@ -1,8 +1,8 @@
 // Page tests of opening a link to one cord.
 import test_tabs { BrowserTab, css, open_blank_tab, open_tab, wait }
 import ./playing {
-  bridges_of, crossing_counts, open_cord, points_of, say, shows_knot, start_game, text_of,
-  wait_for_question, levels_slot, saved_level, row_for, play_through,
+  bridges_of, crossing_counts, leave, levels_slot, open_cord, play_through, points_of, row_for,
+  saved_level, say, shows_knot, start_game, text_of, wait_for_question,
 }
 
 with test_tabs
@@ -89,7 +89,7 @@ test "each round's link shows just what the game showed, and has the same answer
     expect cords_in(friend) == cords_in(player)
     expect text_of(friend, "h2, .words p") == text_of(player, "h2, .words p")
     friend.close()
-    player.click(css(".exit"))
+    leave(player, css(".exit"))
   }
 }
 
@@ -130,7 +130,7 @@ test "a reload asks the same question again, and neither answer changes the best
   tab.reload()
   wait_for_question(tab)
   expect cords_in(tab) == cord and verdict_after(tab, "k") == "Right! It's a knot."
-  tab.click("Back to the start")
+  leave(tab, "Back to the start")
   expect tab.is_visible("Your best is 1,400 points.")
   tab.click("Practice")
   expect row_for(tab, "folds") == "2 of 3, Level 3"
@@ -145,7 +145,7 @@ test "an answer that a game would count saves only that the game has been played
   say(tab, each(true, false))
   expect tab.stored(:local, record_slot) == saved_record("5,4242")
   tab.click("Skip")
-  tab.click("Back to the start")
+  leave(tab, "Back to the start")
   expect tab.stored(:local, record_slot) == saved_record("5,4242")
   expect tab.stored(:local, levels_slot) == saved_level(:fold, 3)
 }

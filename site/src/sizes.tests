@@ -4,7 +4,7 @@ import ./measuring { dots_in, holds, projection }
 import ./pictures/reading { least_gap, passes_drawn }
 import ./playing {
   go_on, lift, open_report, points_of, bridges_of, practice_at, question_of, say, shows_knot,
-  start_game, practice, wait_for_question, crossing_counts, open_cord,
+  start_game, practice, wait_for_question, crossing_counts, open_cord, leave,
 }
 import ./shapes/crossings { silhouette }
 import ./tangles/loops { Loop }
@@ -231,7 +231,7 @@ test "every screen of a game with a top score fits the smallest phone, either wa
     say(tab, shows_knot(tab))
     tab.click("Skip")
     expect_no_overflow(tab)
-    tab.click(css(".exit"))
+    leave(tab, css(".exit"))
     if round < 12 { wait_for_question(tab) }
   }
 

@@ -78,8 +78,23 @@ function tabOn(send, origin) {
     await run((wanted) => document.querySelector(wanted).click(), selector);
   }
 
+  // For a button that leaves its screen. The page drops a press that comes too soon, so this goes
+  // on pressing until the button has gone.
+  async function leaveBy(selector) {
+    await waitFor(selector);
+    await run(async (wanted) => {
+      const button = document.querySelector(wanted);
+      const deadline = Date.now() + 60_000;
+      while (button.isConnected) {
+        if (Date.now() > deadline) throw new Error(`${wanted} never took a press`);
+        button.click();
+        await new Promise((resolve) => setTimeout(resolve, 10));
+      }
+    }, selector);
+  }
+
   const visit = (path) => send("Page.navigate", { url: origin + path });
-  return { send, run, waitFor, click, visit };
+  return { send, run, waitFor, click, leaveBy, visit };
 }
 
 export async function withTab(site, work) {

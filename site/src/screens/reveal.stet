@@ -113,15 +113,30 @@ pub view Reveal(
         <Share number={number} round={round} is_ready={@controls.is_ready}/>
       }
       if @has_verdict {
-        <button
-          class="primary exit"
-          inert={not @controls.is_ready}
-          autofocus={@controls.is_ready and not @has_used_slider}
-          on.click={on.exit()}
-        >
-          {exit}
-        </button>
+        <Exit label={exit} takes_focus={not @has_used_slider} on.exit={on.exit()}/>
       }
     </div>
   </section>
+}
+
+// It appears with the verdict, and drops any press that begins too soon after that, even one that's
+// let go later. It isn't inert meanwhile, since then it couldn't have the focus.
+view Exit(label: Str, takes_focus: Bool, on.exit) {
+  var was_pressed_early = false
+  live button = readiness()
+
+  <button
+    class="primary exit"
+    autofocus={takes_focus}
+    on.pointerdown={@was_pressed_early = not @button.is_ready}
+    on.keydown={
+      @was_pressed_early = false
+
+      // Space presses a button as it's let go, and may have been held down since "Skip".
+      if event.key == " " and (event.repeat or not @button.is_ready) { event.prevent_default() }
+    }
+    on.click={if @button.is_ready and not @was_pressed_early { on.exit() }}
+  >
+    {label}
+  </button>
 }
