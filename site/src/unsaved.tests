@@ -1,0 +1,72 @@
+// Page tests of the warning that the browser couldn't save.
+import test_tabs { BoundingBox, BrowserTab, css, open_blank_tab, wait }
+import ./measuring { holds, projection }
+import ./playing { go_on, practice, say, text_of, wait_for_question }
+
+with test_tabs
+
+const warning = "Your changes couldn't be saved on this device."
+
+fn open_with_full_storage(address: Str, width: Int, height: Int) -> BrowserTab {
+  tab = open_blank_tab()
+  tab.resize(width, height)
+  tab.set_storage_full(true)
+  tab.visit(address)
+  tab.set_frame_rate(5)
+  tab
+}
+
+// A plain click would scroll its target out from under the warning.
+fn press_uncovered(tab: BrowserTab, target: Str) {
+  wait(400ms)
+  box = tab.bounding_box(target)
+  expect not tab.bounding_boxes(css("*", text: warning)).any(shown => shown.overlaps(box))
+  tab.click(target)
+}
+
+test "a game can be played on a small phone without dismissing the warning" {
+  set_time_limit(120s)
+  (width, height) = each((320, 568), (375, 553), (568, 320))
+  tab = open_with_full_storage("/?game=4242", width, height)
+  tab.click("Play")
+  wait_for_question(tab)
+  tab.click("Knot")
+  tab.click("Skip")
+  expect text_of(tab, "h2") == "Wrong. It falls free." and tab.is_visible(warning)
+  press_uncovered(tab, "Next cord")
+  wait_for_question(tab)
+  window = BoundingBox { x: 0.0, y: 0.0, width: F64(width), height: F64(height) }
+  expect tab.bounding_boxes(css(".clock, .choice")).count(part => holds(window, part)) == 3
+  press_uncovered(tab, "No knot")
+  tab.click("Skip")
+  expect text_of(tab, "h2") == "Right! It falls free."
+  press_uncovered(tab, "Next cord")
+  wait_for_question(tab)
+  for _ in 3..6 {
+    say(tab, true)
+    go_on(tab)
+  }
+
+  expect projection(tab, 1).gap_pixels() >= 2.0 and projection(tab, 2).gap_pixels() >= 2.0
+}
+
+test "a link's verdict has the warning, which leaves the way back clear" {
+  tab = open_with_full_storage("/?game=77&round=7", 320, 568)
+  wait_for_question(tab)
+  tab.click("Knot")
+  tab.click("Skip")
+  expect text_of(tab, "h2") == "Right! It's a knot." and tab.is_visible(warning)
+  press_uncovered(tab, "Back to the start")
+  expect tab.is_visible("Play")
+}
+
+test "the first verdict of practice has the warning, which leaves both buttons clear" {
+  tab = open_with_full_storage("/", 320, 568)
+  tab.click("Practice")
+  practice(tab, "curls")
+  tab.click("Knot")
+  tab.click("Skip")
+  expect tab.is_visible(warning)
+  press_uncovered(tab, each("Next cord", "Stop practicing"))
+  expect tab.count(css(".reveal")) == 0
+}
