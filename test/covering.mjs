@@ -90,8 +90,7 @@ async function drag(stride) {
 
 async function dragInEachWindow(tab, reveal) {
   for (const [width, height] of windows) {
-    await tab.send("Emulation.setDeviceMetricsOverride", { width, height, deviceScaleFactor: 1, mobile: false });
-    await tab.run(() => new Promise((resolve) => requestAnimationFrame(() => requestAnimationFrame(resolve))));
+    await tab.resize(width, height);
 
     // A motion has 42 frames, so this stride lands on the start and the end of each.
     const fault = await tab.run(drag, 7);

@@ -93,8 +93,13 @@ function tabOn(send, origin) {
     }, selector);
   }
 
+  async function resize(width, height) {
+    await send("Emulation.setDeviceMetricsOverride", { width, height, deviceScaleFactor: 1, mobile: false });
+    await run(() => new Promise((resolve) => requestAnimationFrame(() => requestAnimationFrame(resolve))));
+  }
+
   const visit = (path) => send("Page.navigate", { url: origin + path });
-  return { send, run, waitFor, click, leaveBy, visit };
+  return { send, run, waitFor, click, leaveBy, resize, visit };
 }
 
 export async function withTab(site, work) {
