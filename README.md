@@ -12,6 +12,7 @@ A tangled pair of earphones lies on a mat. You have a few seconds to say whether
 - "Practice" works at one kind of loop, through five levels, and lets you lift loops off a cord with L.
 - "Challenge a friend" copies a link that deals the same cords. Reloading leaves the game that you're in.
 - "Share this cord" copies a link to just one round of it.
+- If the browser couldn't save an answer, its verdict says "Your changes couldn't be saved on this device." So does the report of loops, until a save works. A question never has that warning.
 
 It's written in Stet, whose pages are experimental. It has only been tried in Chromium, and it can't be played without seeing the picture.
 
@@ -105,6 +106,10 @@ These gaps are shared by all the rules:
 - A question that needs the strip's height for its gaps takes it, and then its name lies under the cord. So on a small mat the cord shifts when it's answered. Otherwise it stays still, but for drawing back a little if the ring needs the room.
 - Only tested: all of this. test/covering.mjs drags the slider through every reveal of a game, in seven windows. The ring itself can pass over another crossing as the strands slide together.
 
+**The warning of a failed save covers nothing.**
+- It's a line of the verdict, with nothing to dismiss. If it doesn't fit, the mat shrinks.
+- Only tested: test/unsaved.mjs plays a game, a link and practice with storage that works, is full and is blocked. It fails if anything lies on a part of a question or a reveal.
+
 **Only "Stop practicing" can take you past a new verdict in its first 350 ms.**
 - Only tested: with Enter, Space and the pointer, pressed briefly or held, after a pull that ends by itself, by "Skip", by the slider or with reduced motion.
 
@@ -173,4 +178,4 @@ These gaps are shared by all the rules:
 | session.stet, memory.stet, links.stet | The game in progress, what's saved, and links to a game or a cord |
 | practice_session.stet, chance.stet | The practice in progress, and its random draws |
 
-The page uses Stet's look, icons, dialog and the key caps of shortcuts. It waits for the answer keys on the window, since a shortcuts listener on the question would hear them only while the focus was inside it. It leaves out extra/data_table, since the five kinds of loop are a ranked list of pictures and bars, with nothing to sort or filter. It leaves out toasts, since a copied link has to stay in view in case the copy failed.
+The page uses Stet's look, icons, dialog and the key caps of shortcuts. It waits for the answer keys on the window, since a shortcuts listener on the question would hear them only while the focus was inside it. It leaves out extra/data_table, since the five kinds of loop are a ranked list of pictures and bars, with nothing to sort or filter. It leaves out toasts, since a copied link has to stay in view in case the copy failed. For a failed save it leaves out both toasts and storage's own notice, since on a phone they lie over the answers.

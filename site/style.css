@@ -35,7 +35,9 @@ h1, h2, h3 { margin: 0; font-weight: 800 }
 p { margin: 0 }
 button { touch-action: manipulation }
 button.primary { background: var(--gold); color: var(--table); font-weight: 800 }
-button:not(.primary, .choice, .plain, .link) { border-color: transparent; background: var(--raised) }
+
+/* Stet's own notices are outside `main`, and their buttons have dark words. */
+:where(main) button:not(.primary, .choice, .plain, .link) { border-color: transparent; background: var(--raised) }
 
 .waiting { place-self: center; color: var(--faint) }
 

@@ -7,11 +7,14 @@ import ./game/record { Record }
 import ./game/rounds { GameNumber }
 import ./tangles/loops { Loop }
 
-live saved = storage.slot("knot-or-no-knot", Record {})
-live saved_levels = storage.slot("knot-or-no-knot-levels", Levels {})
+// Stet's own notice of a failed save would lie over the answers, so the screens give the warning.
+live saved = storage.slot("knot-or-no-knot", Record {}, shows_notice: false)
+live saved_levels = storage.slot("knot-or-no-knot-levels", Levels {}, shows_notice: false)
 
 pub live record = @saved.value
 pub live levels = @saved_levels.value
+pub live is_record_unsaved = @saved.has_failed
+pub live are_levels_unsaved = @saved_levels.has_failed
 
 pub fn new_game(number: GameNumber, is_timed: Bool) -> Game {
   // Another tab may have played this game without this one having heard.

@@ -1,7 +1,9 @@
 // Page tests of the warning that the browser couldn't save.
 import test_tabs { BoundingBox, BrowserTab, css, open_blank_tab, wait }
 import ./measuring { holds, projection }
-import ./playing { go_on, practice, say, text_of, wait_for_question }
+import ./playing {
+  go_on, leave, open_report, practice, say, start_game, text_of, wait_for_question,
+}
 
 with test_tabs
 
@@ -19,8 +21,10 @@ fn open_with_full_storage(address: Str, width: Int, height: Int) -> BrowserTab {
 // A plain click would scroll its target out from under the warning.
 fn press_uncovered(tab: BrowserTab, target: Str) {
   wait(400ms)
-  box = tab.bounding_box(target)
-  expect not tab.bounding_boxes(css("*", text: warning)).any(shown => shown.overlaps(box))
+  if tab.is_visible(warning) {
+    expect not tab.bounding_box(css("*", text: warning)).overlaps(tab.bounding_box(target))
+  }
+
   tab.click(target)
 }
 
@@ -69,4 +73,36 @@ test "the first verdict of practice has the warning, which leaves both buttons c
   expect tab.is_visible(warning)
   press_uncovered(tab, each("Next cord", "Stop practicing"))
   expect tab.count(css(".reveal")) == 0
+}
+
+test "each verdict has the warning just if its answer wasn't saved, and no question has it" {
+  set_time_limit(120s)
+  is_practice = each(false, true)
+  tab = if is_practice { open_report() } else { start_game(4242) }
+  if is_practice { practice(tab, "curls") }
+  for is_full in [true, true, false, false] {
+    expect not tab.is_visible(warning)
+    tab.set_storage_full(is_full)
+    say(tab, true)
+    tab.click("Skip")
+    expect tab.is_visible(warning) == is_full
+    leave(tab)
+    wait_for_question(tab)
+  }
+}
+
+test "the report has the warning if practice is stopped before the verdict, or forgetting fails" {
+  tab = open_report()
+  tab.set_storage_full(true)
+  expect not tab.is_visible(warning)
+  if each(true, false) {
+    practice(tab, "curls")
+    tab.click("Knot")
+    tab.click("Stop practicing")
+  } else {
+    tab.click("Forget my record")
+    tab.click("Forget")
+  }
+
+  expect tab.is_visible(warning)
 }

@@ -7,6 +7,8 @@ import ./game { Call, is_fooled, is_right }
 import ./levels { Ladder, Level, Outcome, Standing, full_run }
 import ./rounds { Puzzle }
 
+pub const unsaved = "Your changes couldn't be saved on this device."
+
 pub table loops_name(kind: Loop) -> Str {
   :curl  => "curls"
   :twist => "twists"

@@ -1,6 +1,7 @@
 // A game in progress: how it's going, and the round that it has got to.
 import ../game/game { Game }
 import ../game/rounds { plans, round_count }
+import ../memory
 import ../session
 import ./question { Question }
 import ./reveal { Reveal }
@@ -28,6 +29,7 @@ pub view Play(game: Game) {
         puzzle={game.puzzles[game.round].value}
         call={game.answers[game.round].call}
         points={game.answers[game.round].points}
+        is_unsaved={memory.is_record_unsaved}
         exit={if game.round + 1 < round_count { "Next cord" } else { "See how you did" }}
         on.verdict={session.see_verdict()}
         on.exit={session.advance()}

@@ -1,6 +1,7 @@
 // Practice at one kind of loop: how it's going, and the cord that it has got to.
 import ../game/practice { Practice }
 import ../game/words
+import ../memory
 import ../practice_session
 import ./question { Question }
 import ./reveal { Reveal }
@@ -27,6 +28,7 @@ pub view Practicing(practice: Practice) {
         puzzle={puzzle.value}
         call={call}
         news={practice_session.news}
+        is_unsaved={memory.are_levels_unsaved}
         lifted={practice.lifted else 0}
         exit="Next cord"
         on.verdict={practice_session.see_verdict()}

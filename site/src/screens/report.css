@@ -15,4 +15,4 @@ small { font-size: 0.82rem; line-height: 1.3 }
 
 .practice { display: flex; flex-wrap: wrap; align-items: center; justify-content: space-between; gap: 0.25rem 0.5rem }
 .practice, .practice button { font-size: 0.9rem }
-.level { color: var(--gold) }
+.level, .unsaved { color: var(--gold) }

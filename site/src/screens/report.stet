@@ -1,7 +1,7 @@
 // Which kinds of loop the player mistakes for knots, over all their games, and their levels.
 import widgets/dialog
 import ../game/record { Record, Tally }
-import ../game/words { level_line, loops_name, tip }
+import ../game/words { level_line, loops_name, tip, unsaved }
 import ../memory
 import ../pictures/loop_icon { LoopIcon }
 import ../practice_session
@@ -35,6 +35,9 @@ pub view Report(record: Record) {
       for kind in record.ranking() key kind.name { <Row kind={kind} tally={record.tally(kind)}/> }
     </ol>
     <button class="link" on.click={forget()}>"Forget my record"</button>
+    <p class="unsaved" role="status">
+      if memory.is_record_unsaved or memory.are_levels_unsaved { {unsaved} }
+    </p>
   </section>
 }
 

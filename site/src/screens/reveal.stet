@@ -9,14 +9,16 @@ import ./readiness { readiness }
 import ./share { Share }
 
 // `exit` labels the button that leaves. `on.verdict` is sent when the result is first shown. In a
-// review the player knows it already, so it isn't held back. `points` and `news` go beside it. The
-// first pull goes on from `lifted`. If the cord can be shared, `source` is its game and round.
+// review the player knows it already, so it isn't held back. `points` and `news` go beside it, and
+// so does a warning if the answer `is_unsaved`. The first pull goes on from `lifted`. If the cord
+// can be shared, `source` is its game and round.
 pub view Reveal(
   puzzle: Puzzle,
   call: Call,
   exit: Str,
   points: Int = 0,
   news: Str = "",
+  is_unsaved: Bool = false,
   lifted: Int = 0,
   is_review: Bool = false,
   source: (GameNumber, Round)? = none,
@@ -73,6 +75,7 @@ pub view Reveal(
           if points > 0 { <b class="points">"+{points}"</b> }
           if news != "" { <b class="news">{news}</b> }
           <p>{words.explanation(puzzle, call)}</p>
+          if is_unsaved { <p class="unsaved">{words.unsaved}</p> }
         } else {
           <h2>{words.while_pulling(puzzle, call)}</h2>
         }

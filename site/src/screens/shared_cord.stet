@@ -30,6 +30,7 @@ pub view SharedCord(number: GameNumber, round: Round) {
       <Reveal
         puzzle={puzzle}
         call={call}
+        is_unsaved={memory.is_record_unsaved}
         exit="Back to the start"
         on.exit={links.leave_linked_game()}
       />
