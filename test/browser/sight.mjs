@@ -3,6 +3,13 @@ import assert from "node:assert/strict";
 
 export const smallestWindows = [[320, 568], [375, 553], [568, 320]];
 
+// The smallest windows, and those on each side of where the styles change.
+const widths = [320, 375, 432, 554, 568, 608, 639, 640, 735, 736, 1088, 1440];
+const heights = [320, 367, 368, 380, 419, 420, 511, 512, 553, 568, 687, 688, 720, 736, 880, 1100];
+export const manyWindows = widths
+  .flatMap((width) => heights.map((height) => [width, height]))
+  .filter(([width, height]) => smallestWindows.some(([least, lowest]) => width >= least && height >= lowest));
+
 // This runs in the page. It returns the first fault that it finds, or nothing.
 function faultInRound() {
   const screen = document.querySelector("dialog[open]") ?? document.documentElement;
@@ -33,6 +40,35 @@ function faultInRound() {
         if (!part.contains(top)) return `${says} is under "${top?.textContent}"`;
       }
     }
+  }
+
+  // The rest is about any tangle that a question could have, and not just the one that it has.
+  const answers = [...screen.querySelectorAll(".choice")].map((answer) => answer.getBoundingClientRect());
+  const places = answers.length > 0 ? [...screen.querySelectorAll(".place")] : [];
+  for (const [n, place] of places.entries()) {
+    const picture = place.querySelector("svg");
+    const [mat, room] = [place, picture].map((part) => part.getBoundingClientRect());
+    if (!holds(mat, room)) return "a picture is cut off";
+
+    // It's proved that no close-up is larger than 785 by 657, and that a gap is 6.
+    const toScreen = picture.getScreenCTM();
+    const isTurned = Math.abs(toScreen.b) > Math.abs(toScreen.a);
+    const [along, across] = isTurned ? [room.height, room.width] : [room.width, room.height];
+    if (6 * Math.min(along / 785, across / 657) < 2) return "a gap could be under two pixels";
+    if (places.length === 1) continue;
+
+    const name = place.querySelector(".name");
+    const box = name.getBoundingClientRect();
+    if (name.textContent !== "AB"[n] || !holds(mat, box) || name.scrollWidth > name.clientWidth) return "a name is cut off";
+    if (document.elementFromPoint(box.x + box.width / 2, box.y + box.height / 2) !== name) return "a name is covered";
+
+    // A close-up's tangle may fill its picture. On the whole table, it keeps between the cord's ends.
+    const [from, to] = [[98, 0], [862, 640]].map(([x, y]) => new DOMPoint(x, y).matrixTransform(toScreen));
+    const reach = place.matches(".close-up") ? room : new DOMRect(from.x, from.y, to.x - from.x, to.y - from.y);
+    if (overlap(box, reach)) return "a name could lie on a tangle";
+
+    const isSideBySide = places[0].offsetTop === places[1].offsetTop;
+    if (isSideBySide && (answers[n].left < mat.left || answers[n].right > mat.right)) return "an answer isn't under its cord";
   }
 }
 
