@@ -103,8 +103,13 @@ These gaps are shared by all the rules:
 
 **No caption or name covers a crossing or the ring, before or during the pull.**
 - They have a strip along the top of the mat, and the picture below it holds every crossing and the whole ring. Only the final stamp leaves the strip, to lie beside the taut cord.
-- A question that needs the strip's height for its gaps takes it, and then its name lies under the cord. So on a small mat the cord shifts when it's answered. Otherwise it stays still, but for drawing back a little if the ring needs the room.
+- A question that needs the strip's height for its gaps takes it. So on a small mat the cord shifts when it's answered. Otherwise it stays still, but for drawing back a little if the ring needs the room.
 - Only tested: all of this. test/covering.mjs drags the slider through every reveal of a game, in seven windows. The ring itself can pass over another crossing as the strands slide together.
+
+**While a pair's question is open, both names can be read, each on its own cord's mat.**
+- A name may lie over a loose end, but over no part of the tangle. A close-up that takes the strip leaves the name a gutter down its side.
+- When the cords are side by side, each answer's button is under its own cord.
+- Only tested: test/names.mjs checks, in about 150 windows and at each stop of a lift, that nothing is on top of a name and that it's outside all the room that a tangle may take. slow/names.mjs does so for the largest pairs of forty games.
 
 **The warning of a failed save covers nothing.**
 - It's a line of the verdict, with nothing to dismiss. If it doesn't fit, the mat shrinks.

@@ -1,5 +1,5 @@
 #!/usr/bin/env node
-// Looks at pairs in games and at each stop of a lift. It fails unless both names can be read, each
+// Looks at a pair in many windows, and at each stop of a lift. It fails unless both names can be read, each
 // on its own cord's mat, where no tangle could reach it.
 import { withTab } from "./browser/chromium.mjs";
 import { lift, startPractice } from "./browser/practice.mjs";
@@ -12,11 +12,4 @@ await withTab(process.env.SITE, async (tab) => {
   await startPractice(tab, "fold", 5);
   await assertInSight(tab, manyWindows, "practice");
   while (await lift(tab)) await assertInSight(tab, smallestWindows, "a stop of a lift");
-
-  for (let game = 1; game <= 40; game++) {
-    for (const round of [10, 12]) {
-      await tab.visit(`/?game=${game}&round=${round}`);
-      await assertInSight(tab, smallestWindows, `game ${game}, round ${round}`);
-    }
-  }
 });

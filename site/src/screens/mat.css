@@ -19,8 +19,8 @@
 .name { padding: 0.4rem 0.85rem; background: var(--table); font-size: 1.1rem; white-space: nowrap }
 .caption { padding: 0.1rem 0.7rem; background: var(--cord-edge); color: var(--faint) }
 
-/* They lie over a tail that strays into the strip. While the question is open, they lie under all. */
-.pulled .labels > * { z-index: 1 }
+/* They lie over a tail that strays into the strip. */
+.labels > * { z-index: 1 }
 
 /*
  * A question leaves the strip clear too, so that the cord stays still when it's answered. But it
@@ -31,14 +31,23 @@
   --needs: 330px;
   --room: calc(100cqh - 2 * var(--rim));
   --drop: clamp(0px, var(--room) - var(--needs), var(--strip));
+  --gutter: 0px;
+  --name-room: 3.25rem;
   position: absolute;
-  inset: calc(var(--rim) + var(--drop)) var(--rim) var(--rim);
+  inset: calc(var(--rim) + var(--drop)) var(--rim) var(--rim) max(var(--rim), var(--gutter));
 }
 
 .pulled .picture { --drop: var(--strip) }
 
+/*
+ * A close-up that takes any of the strip leaves its name a gutter down the side instead. The whole
+ * table needs none, since no tangle gets as far as the plug or the earbuds.
+ */
+.candidate.close-up .picture { --gutter: min(1000 * (var(--strip) - var(--drop)), var(--name-room)) }
+
 @container (width < 26rem) or (height < 18rem) {
   .labels, .picture { --strip: 2rem }
+  .picture { --name-room: 2.1rem }
   .labels { padding: 0.15rem 0.3rem 0 }
   .name { padding: 0.2rem 0.5rem; font-size: 0.9rem }
   .caption { padding: 0 0.5rem; border-radius: 0.5rem; font-size: 0.8rem }
@@ -48,14 +57,32 @@
   .picture { --rim: 0px }
 }
 
+/*
+ * The largest close-up leaves only a letter's width of a place this narrow. The name then lies on
+ * the edge, and takes its button's color so as not to merge with the line between the two places.
+ */
+@container (width < 19rem) {
+  .candidate .picture { --rim: 0px; --name-room: 1.1rem }
+  .candidate .labels { padding-inline: 0 }
+
+  .candidate .name {
+    width: 1.1rem;
+    padding-inline: 0;
+    border-radius: 0 0.4rem 0.4rem 0;
+    background: var(--knot);
+    color: var(--table);
+    text-align: center;
+  }
+}
+
 /* In a tall space the cord hangs from its earbuds, so that it can be drawn larger. */
 @container (orientation: portrait) {
   .picture {
     --needs: 501px;
     --room: 98cqh;
-    inset: calc(50% + var(--drop) / 2) auto auto 50%;
+    inset: calc(50% + var(--drop) / 2) auto auto calc(50% + var(--gutter) / 2);
     width: calc(var(--room) - var(--drop));
-    height: 98cqw;
+    height: min(98cqw, 100cqw - var(--gutter));
     translate: -50% -50%;
     rotate: -90deg;
   }

@@ -80,6 +80,7 @@ view Place(cord: Cord, name: Str, undone: Int?, lifted: Int, ring: Point?, is_cl
   <div
     class="place"
     class.close-up={is_close_up}
+    class.candidate={name != "" and undone is none}
     class.pulled={undone is not none}
     class.taut={@shown.ending is not none}
     class.knotted={@shown.ending is some(:knot)}

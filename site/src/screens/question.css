@@ -1,4 +1,4 @@
-.question { grid-template-columns: 1fr repeat(2, clamp(9rem, 22vw, 13rem)) }
+.question { --choice: clamp(9rem, 22vw, 13rem); grid-template-columns: 1fr repeat(2, var(--choice)) }
 .prompt { display: grid; gap: 0.6rem; padding-inline-end: 1.5rem }
 
 .clock { display: flex; align-items: center; gap: 0.75rem; color: var(--gold) }
@@ -35,6 +35,19 @@
   .prompt { grid-column: 1 / -1; padding: 0 }
 }
 
+/* A pair lies side by side here, so each answer goes under its own cord. */
+@media (orientation: landscape) {
+  .pair .question { grid-template-columns: var(--choice) 1fr var(--choice) }
+  .pair .choice:first-of-type { order: -1 }
+  .pair .prompt { padding-inline: 0.75rem; text-align: center }
+  .pair .lift { justify-self: center }
+}
+
+/* It needs almost all of a small phone's width, to have room for its names. */
+@media (width < 40rem) and (orientation: landscape) {
+  .pair > :global(.mat) { margin-inline: -0.375rem }
+}
+
 /*
  * For two-pixel gaps, the largest close-up needs 262 by 219 pixels. In these windows it wouldn't get
  * them in the frame that's shared with the reveal, so the question's panel gives way. The mat stops
@@ -58,12 +71,13 @@
 
 @media (height < 23rem) and (orientation: landscape) {
   .round { grid-template-rows: minmax(0, 16rem) minmax(2.75rem, 1fr) }
-  .question { grid-template-columns: 1fr repeat(2, 8.5rem); gap: 0.5rem }
+  .question { --choice: 8.5rem; gap: 0.5rem }
   .prompt { gap: 0; padding: 0 }
   .prompt h2 { font-size: 0.9rem; white-space: nowrap }
   .choice { height: 2.75rem; gap: 0.5rem; padding: 0; font-size: 1.1rem }
 
-  .liftable { grid-template-columns: 1fr auto repeat(2, 7.5rem) }
+  .liftable { --choice: 7.5rem; grid-template-columns: 1fr auto repeat(2, var(--choice)) }
+  .pair .liftable { grid-template-columns: var(--choice) 1fr auto var(--choice) }
   .liftable .prompt { display: contents }
   .liftable .prompt h2 { font-size: 0.8rem; white-space: normal }
   .lift { height: 2.75rem; padding-inline: 0.5rem; font-size: 0.9rem }
