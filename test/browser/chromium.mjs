@@ -98,8 +98,10 @@ function tabOn(send, origin) {
     await run(() => new Promise((resolve) => requestAnimationFrame(() => requestAnimationFrame(resolve))));
   }
 
+  // This is the size that a person picks in the browser's settings.
+  const setFont = (pixels) => send("Page.setFontSizes", { fontSizes: { standard: pixels } });
   const visit = (path) => send("Page.navigate", { url: origin + path });
-  return { send, run, waitFor, click, leaveBy, resize, visit };
+  return { send, run, waitFor, click, leaveBy, resize, setFont, visit };
 }
 
 export async function withTab(site, work) {
