@@ -97,9 +97,15 @@ These gaps are shared by all the rules:
 
 **A question's gaps are at least two pixels wide, in a window of 320 by 568, 375 by 553, 568 by 320 or larger.**
 - Proved: if a cord keeps within the table's margins, its close-up is at most 785 by 657 units, and a gap is 6 of those units. That every cord keeps within them, and that the close-up shows the whole tangle, are only tested.
-- Only tested: that windows of those sizes, and those on each side of where the styles change, have room for a close-up that large, with the clock and the buttons in view. The sizes assume the browser's usual 16-pixel font.
+- Only tested: that windows of those sizes, and those on each side of where the styles change, have room for a close-up that large, with the clock and the buttons in view.
 - Only tested: in a window where the whole table would have gaps under three pixels, a question is a close-up of its tangle.
 - The rule is for questions. On a small phone the reveal's words and controls take back some of the mat, so its gaps can be narrower.
+
+**With a browser's font of 16 to 24 pixels, questions and reveals fit all those windows, with no scrolling.**
+- Their text follows the browser where there's room, as at 1024 by 600. Otherwise it's smaller than the browser asks for, but never smaller than with a 16-pixel font. In the three smallest windows it stays at that size.
+- Nothing is promised for a font over 24 pixels.
+- The other screens follow the browser, and scroll. But the results shrink with a cord that's pulled again in front of them, and go back to its tile when it's closed.
+- Only tested: test/fonts.mjs plays on phones at 20 and 24 pixels. test/text_sizes.mjs tries each kind of question and reveal in about thirty windows at 18 and 24, and in more if it's given the fonts to try.
 
 **No caption or name covers a crossing or the ring, before or during the pull.**
 - They have a strip along the top of the mat, and the picture below it holds every crossing and the whole ring. Only the final stamp leaves the strip, to lie beside the taut cord.
@@ -141,7 +147,7 @@ These gaps are shared by all the rules:
 - Checked on every deal: a practice cord has the kind and the number of crossings of the level that its answer counts at, and is a pair just at level 5. It's proved that no other can be asked. That the table is the one above is only tested.
 - Proved: its answer is what its coin says, and its tangle doesn't depend on the coin. The coin and the tangle's seed are two draws of the browser's random numbers.
 - Only tested: that the coin is fair, over 20,000 tosses, and that about half of 300 cords that the page shows are knots. The tests have random numbers of their own, so the browser's are taken on trust.
-- Only tested: that the windows above have room for the largest close-up with "Lift a loop" and "Stop practicing" in view, and for the longest verdicts. Where a verdict's extra sentence doesn't fit, the mat shrinks as it appears. The two scripts also read each stop from screenshots, and drag through lifted reveals.
+- Only tested: that the windows above have room for the largest close-up with "Lift a loop" and "Stop practicing" in view, and for the longest verdicts. Where a verdict doesn't fit, the mat shrinks as it appears. The two scripts also read each stop from screenshots, and drag through lifted reveals.
 
 **Lifting never gives the answer away.**
 - Checked on every deal: at every frame that lifting can reach, the twins have the same shape and differ at just one crossing. Each *stop*, where a lift ends, passes the same check of readability as a question, and the last has as many crossings as the bare knot.

@@ -88,8 +88,8 @@ async function drag(stride) {
   }
 }
 
-async function dragInEachWindow(tab, reveal) {
-  for (const [width, height] of windows) {
+async function dragInEachWindow(tab, reveal, sizes = windows) {
+  for (const [width, height] of sizes) {
     await tab.resize(width, height);
 
     // A motion has 42 frames, so this stride lands on the start and the end of each.
@@ -133,5 +133,12 @@ await withTab(process.env.SITE, async (tab) => {
     await tab.click(`.choice:nth-of-type(${choice})`);
     await tab.waitFor(".reveal");
     await dragInEachWindow(tab, `${kind} at level ${level}, choice ${choice}`);
+  }
+
+  // A larger font makes the labels and the stamp larger, and the mat smaller.
+  await tab.click("[aria-pressed]");
+  for (const font of [18, 20, 24]) {
+    await tab.setFont(font);
+    await dragInEachWindow(tab, `a cord and its twin with a ${font}-pixel font`, [...windows, [768, 1024], [900, 512]]);
   }
 });

@@ -32,6 +32,20 @@ await withTab(process.env.SITE, async (tab) => {
     await tab.leaveBy(".exit");
   }
 
+  // The results follow the browser's font, and a cord that's pulled again doesn't lose its place.
+  await tab.waitFor(".summary");
+  await tab.run(() => document.querySelector(".tile:last-child").scrollIntoView());
+  await tab.click(".tile:last-child");
+  await assertInSight(tab, [[568, 320]], "a cord that's pulled again");
+  await tab.leaveBy(".exit");
+  await tab.resize(568, 320);
+  const { font, isInView } = await tab.run(() => {
+    const { top, bottom } = document.querySelector(".tile:last-child").getBoundingClientRect();
+    return { font: getComputedStyle(document.body).fontSize, isInView: top > -1 && bottom < innerHeight + 1 };
+  });
+
+  assert(font === "24px" && isInView, "the results aren't as they were");
+
   await startPractice(tab, "fold", 5);
   await assertInSight(tab, phones, "practice");
 });

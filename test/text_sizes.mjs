@@ -39,6 +39,14 @@ async function checkEveryFont(tab, screen) {
   }
 }
 
+// A touch screen has taller buttons, which leave a verdict less room.
+async function checkVerdict(tab, screen) {
+  for (const enabled of [true, false]) {
+    await tab.send("Emulation.setTouchEmulationEnabled", { enabled });
+    await checkEveryFont(tab, enabled ? `${screen}, by touch,` : screen);
+  }
+}
+
 // This runs in the page, before it loads. Every frame is at the same moment, so no clock runs out.
 function stopTime() {
   const request = requestAnimationFrame;
@@ -57,7 +65,7 @@ await withTab(process.env.SITE, async (tab) => {
   for (let round = 1; round <= 12; round++) {
     if (round === 5 || round === 6) await checkEveryFont(tab, `round ${round}`);
     await tab.leaveBy(".choice");
-    if (round === 5) await checkEveryFont(tab, `the verdict of round ${round}`);
+    if (round === 5) await checkVerdict(tab, `the verdict of round ${round}`);
     await tab.leaveBy(".exit");
   }
 
@@ -71,5 +79,5 @@ await withTab(process.env.SITE, async (tab) => {
   }
 
   await tab.leaveBy(".choice");
-  await checkEveryFont(tab, "a verdict in practice");
+  await checkVerdict(tab, "a verdict in practice");
 });

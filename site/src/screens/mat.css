@@ -13,11 +13,11 @@
 }
 
 /* The name and the caption have a strip along the top, and every crossing is in the picture below. */
-.labels, .picture { --strip: 2.75rem }
-.labels { display: flex; align-items: center; gap: 0.4rem; height: var(--strip); padding: 0.25rem 0.6rem 0 }
+.labels, .picture { --strip: 2.75em; font-size: min(1rem, max(16px, min(100cqw / 26, 100cqh / 18))) }
+.labels { display: flex; align-items: center; gap: 0.4em; height: var(--strip); padding: 0.25em 0.6em 0 }
 .name, .caption { border-radius: 1rem; line-height: 1.1 }
-.name { padding: 0.4rem 0.85rem; background: var(--table); font-size: 1.1rem; white-space: nowrap }
-.caption { padding: 0.1rem 0.7rem; background: var(--cord-edge); color: var(--faint) }
+.name { padding: 0.36em 0.77em; background: var(--table); font-size: 1.1em; white-space: nowrap }
+.caption { padding: 0.1em 0.7em; background: var(--cord-edge); color: var(--faint) }
 
 /* They lie over a tail that strays into the strip. */
 .labels > * { z-index: 1 }
@@ -32,7 +32,7 @@
   --room: calc(100cqh - 2 * var(--rim));
   --drop: clamp(0px, var(--room) - var(--needs), var(--strip));
   --gutter: 0px;
-  --name-room: 3.25rem;
+  --name-room: 3.25em;
   position: absolute;
   inset: calc(var(--rim) + var(--drop)) var(--rim) var(--rim) max(var(--rim), var(--gutter));
 }
@@ -45,8 +45,9 @@
  */
 .candidate.close-up .picture { --gutter: min(1000 * (var(--strip) - var(--drop)), var(--name-room)) }
 
-@container (width < 26rem) or (height < 18rem) {
-  .labels, .picture { --strip: 2rem }
+/* A font over 16 pixels takes room from the mat, so it lowers these limits, or it would shrink the labels. */
+@container (width < min(26rem, 416px - 2 * (1rem - 16px))) or (height < min(18rem, 288px - 100 * (1rem - 16px))) {
+  .labels, .picture { --strip: 2rem; font-size: 1rem }
   .picture { --name-room: 2.1rem }
   .labels { padding: 0.15rem 0.3rem 0 }
   .name { padding: 0.2rem 0.5rem; font-size: 0.9rem }
@@ -94,16 +95,19 @@
 .taut .caption {
   position: absolute;
   inset: auto auto 14% 50%;
-  padding: 0.15em 0.8em;
+  padding: 0 0.8em;
   border-radius: 0.5em;
   background: var(--free);
   color: var(--table);
-  font-size: clamp(1.2rem, 7cqmin, 2.4rem);
   font-weight: 800;
-  line-height: 1.5;
   white-space: nowrap;
   translate: -50%;
   rotate: -3deg;
+
+  /* A font over 16 pixels takes room from the mat. The words make up for that, but not the height. */
+  --growth: max(1rem - 16px, 0px);
+  font-size: clamp(1.2rem, min(7cqw + var(--growth) / 4, 7cqh + min(5 * var(--growth), 0.6rem)), 2.4rem);
+  line-height: calc(1.8 * clamp(1.2rem, 7cqmin, 2.4rem));
 }
 
 .knotted .caption { background: var(--knot) }
@@ -113,7 +117,7 @@
 }
 
 @container (height < 15rem) {
-  .taut .caption { inset: 0.3rem auto auto max(50%, 10rem); line-height: 1.1 }
+  .taut .caption { inset: 0.3rem auto auto max(50%, 10rem); line-height: 1.68rem }
 }
 
 @media (prefers-reduced-motion: no-preference) {

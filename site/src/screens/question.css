@@ -53,7 +53,7 @@
  * them in the frame that's shared with the reveal, so the question's panel gives way. The mat stops
  * growing before a place would be tall enough to turn its cord on end.
  */
-@media (height < 43rem) and (orientation: portrait) {
+@media (height < 43rem) and (height < 688px) and (orientation: portrait) {
   .round.pair { grid-template-rows: minmax(0, 32rem) minmax(4.25rem, 1fr) }
   .pair .question { grid-template-rows: auto minmax(0, 4.25rem); gap: 0.25rem 0.5rem }
   .pair .prompt { grid-template-columns: auto minmax(0, 1fr); gap: 0.5rem; line-height: 1.25rem }
@@ -69,7 +69,7 @@
   .pair .liftable .lift { font-size: 0.8rem }
 }
 
-@media (height < 23rem) and (orientation: landscape) {
+@media (height < 23rem) and (height < 368px) and (orientation: landscape) {
   .round { grid-template-rows: minmax(0, 16rem) minmax(2.75rem, 1fr) }
   .question { --choice: 8.5rem; gap: 0.5rem }
   .prompt { gap: 0; padding: 0 }

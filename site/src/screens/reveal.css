@@ -1,7 +1,7 @@
 .reveal { grid-template: "words exit" 1fr "tools exit" auto / minmax(0, 1fr) 13rem; gap: 0.25rem 2.25rem }
 
-/* If a verdict's extra sentences or a shared link don't fit the frame, the mat gives way. */
-.round:has(.news, .unsaved, .shareable) { grid-template-rows: minmax(0, 1fr) minmax(var(--panel), auto) }
+/* If a verdict or a shared link doesn't fit the frame, the mat gives way. */
+.round { grid-template-rows: minmax(0, 1fr) minmax(var(--panel), auto) }
 
 .words { grid-area: words; display: flex; flex-wrap: wrap; align-items: baseline; gap: 0.1rem 0.75rem }
 .words p { flex-basis: 100%; color: var(--faint); line-height: 1.3 }
@@ -23,11 +23,14 @@
 @media (width < 46rem) and (orientation: portrait) {
   .reveal { grid-template: "words" 1fr "tools" auto "exit" 3.25rem / minmax(0, 1fr); gap: 0.5rem }
   .shareable { grid-template: "words words" 1fr "tools tools" auto "notice notice" auto "share exit" 3.25rem / 1fr 1fr }
-  .words p, .news { font-size: 0.9rem }
   .reveal .exit { height: 100% }
 }
 
-@media (height < 32rem) and (orientation: landscape) {
+@media (width < 46rem) and (width < 736px) and (orientation: portrait) {
+  .words p, .news { font-size: 0.9rem }
+}
+
+@media (height < 32rem) and (height < 512px) and (orientation: landscape) {
   .reveal { grid-template-columns: minmax(0, 1fr) 10rem; column-gap: 1rem }
   .words p, .news { font-size: 0.85rem }
   .exit { font-size: 1rem }

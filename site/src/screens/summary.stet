@@ -13,6 +13,7 @@ import ./reveal { Reveal }
 
 pub view Summary(game: Game) {
   var reviewed: Int? = none
+  var last_reviewed: Int? = none
   var notice = ""
 
   action share() {
@@ -23,6 +24,17 @@ pub view Summary(game: Game) {
       "Copied. This link deals the same cords: {link}"
     } else {
       "Send this link, which deals the same cords: {link}"
+    }
+  }
+
+  // A reveal may shrink the whole page's font to fit, which moves the results behind it.
+  task return_to_tile {
+    restart on @reviewed
+
+    if @reviewed is not none {
+      @last_reviewed = @reviewed
+    } else if @last_reviewed is some(round) {
+      Window.scroll_into_view("cord-{round}")
     }
   }
 
@@ -87,6 +99,7 @@ view Tile(round: Int, puzzle: Puzzle, answer: Answer, on.pick) {
   live truth = if puzzle.is_pair { "Twins" } else if puzzle.is_knotted { "Knot" } else { "No knot" }
 
   <button
+    id="cord-{round}"
     class="plain tile"
     class.missed={not @is_right}
     aria-label="Round {round + 1}: {@truth}, {if @is_right { "right" } else { "missed" }}"
