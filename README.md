@@ -110,7 +110,7 @@ These gaps are shared by all the rules:
 **No caption or name covers a crossing or the ring, before or during the pull.**
 - They have a strip along the top of the mat, and the picture below it holds every crossing and the whole ring. Only the final stamp leaves the strip, to lie beside the taut cord.
 - A question that needs the strip's height for its gaps takes it. So on a small mat the cord shifts when it's answered. Otherwise it stays still, but for drawing back a little if the ring needs the room.
-- Only tested: all of this. test/covering.mjs drags the slider through every reveal of a game, in seven windows. The ring itself can pass over another crossing as the strands slide together.
+- Only tested: all of this. test/covering.mjs drags the slider through every reveal of a game, in seven windows. test/covering_practice.mjs also tries larger fonts. The ring itself can pass over another crossing as the strands slide together.
 
 **While a pair's question is open, both names can be read, each on its own cord's mat.**
 - A name may lie over a loose end, but over no part of the tangle. A close-up that takes the strip leaves the name a gutter down its side.
@@ -147,7 +147,7 @@ These gaps are shared by all the rules:
 - Checked on every deal: a practice cord has the kind and the number of crossings of the level that its answer counts at, and is a pair just at level 5. It's proved that no other can be asked. That the table is the one above is only tested.
 - Proved: its answer is what its coin says, and its tangle doesn't depend on the coin. The coin and the tangle's seed are two draws of the browser's random numbers.
 - Only tested: that the coin is fair, over 20,000 tosses, and that about half of 300 cords that the page shows are knots. The tests have random numbers of their own, so the browser's are taken on trust.
-- Only tested: that the windows above have room for the largest close-up with "Lift a loop" and "Stop practicing" in view, and for the longest verdicts. Where a verdict doesn't fit, the mat shrinks as it appears. The two scripts also read each stop from screenshots, and drag through lifted reveals.
+- Only tested: that the windows above have room for the largest close-up with "Lift a loop" and "Stop practicing" in view, and for the longest verdicts. Where a verdict doesn't fit, the mat shrinks as it appears. test/gaps.mjs also reads each stop from screenshots, and test/covering_practice.mjs drags through lifted reveals.
 
 **Lifting never gives the answer away.**
 - Checked on every deal: at every frame that lifting can reach, the twins have the same shape and differ at just one crossing. Each *stop*, where a lift ends, passes the same check of readability as a question, and the last has as many crossings as the bare knot.

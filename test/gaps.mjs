@@ -173,6 +173,7 @@ async function answerRight(tab, knots) {
 }
 
 await withTab(process.env.SITE, async (tab) => {
+  await tab.skipPauses();
   const features = [{ name: "prefers-reduced-motion", value: "reduce" }];
   await tab.send("Emulation.setEmulatedMedia", { features });
   for (const { game, ...screen } of sittings) {

@@ -98,10 +98,21 @@ function tabOn(send, origin) {
     await run(() => new Promise((resolve) => requestAnimationFrame(() => requestAnimationFrame(resolve))));
   }
 
+  // Later pages take a press at once, for a script that isn't about presses and has many to make.
+  async function skipPauses() {
+    const hurry = () => {
+      const later = setTimeout;
+      window.setTimeout = (work, ms, ...values) => later(work, ms <= 350 ? Math.min(ms, 10) : ms, ...values);
+    };
+
+    await send("Page.enable");
+    await send("Page.addScriptToEvaluateOnNewDocument", { source: `(${hurry})()` });
+  }
+
   // This is the size that a person picks in the browser's settings.
   const setFont = (pixels) => send("Page.setFontSizes", { fontSizes: { standard: pixels } });
   const visit = (path) => send("Page.navigate", { url: origin + path });
-  return { send, run, waitFor, click, leaveBy, resize, setFont, visit };
+  return { send, run, waitFor, click, leaveBy, resize, setFont, skipPauses, visit };
 }
 
 export async function withTab(site, work) {
