@@ -12,7 +12,7 @@ A tangled pair of earphones lies on a mat. You have a few seconds to say whether
 - "Practice" works at one kind of loop, through five levels, and lets you lift loops off a cord with L.
 - "Challenge a friend" copies a link that deals the same cords. Reloading leaves the game that you're in.
 - "Share this cord" copies a link to just one round of it.
-- If the browser couldn't save an answer, its verdict says "Your changes couldn't be saved on this device." So does the report of loops, until a save works. A question never has that warning.
+- If the browser couldn't save an answer, its verdict says "Your changes couldn't be saved on this device." So does the report of loops, if the last save of the record or of the levels failed. A question never has that warning.
 
 It's written in Stet, whose pages are experimental. It has only been tried in Chromium, and it can't be played without seeing the picture.
 
