@@ -1,6 +1,6 @@
 import test_tabs { becomes_true, css, open_tab, wait }
 import ./pictures/reading { dots_of }
-import ./playing { go_on, leave, points_of, say, shows_knot, start_game, text_of }
+import ./playing { go_on, leave, open_page, points_of, say, shows_knot, start_game, text_of }
 
 with test_tabs
 
@@ -143,8 +143,7 @@ test "a double click on Next cord doesn't answer the next question" {
 }
 
 test "the first screen pulls a free cord and then its knotted twin, and then rests" {
-  tab = open_tab("/")
-  tab.set_frame_rate(5)
+  tab = open_page("/")
   expect not shows_knot(tab)
   expect becomes_true(10s, () => text_of(tab, ".caption") == "No knot")
   expect becomes_true(20s, () => text_of(tab, ".caption") == "Knot")

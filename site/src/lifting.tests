@@ -1,9 +1,10 @@
 // Page tests of lifting a loop in practice.
 import test_tabs { BrowserTab, becomes_true, css, wait }
 import ./playing {
-  answer_cord, crossing_counts, leave, levels_slot, lift, points_of, practice_at, say, shows_knot,
-  text_of, wait_for_question,
+  answer_cord, crossing_counts, leave, lift, points_of, practice_at, say, shows_knot, text_of,
+  wait_for_question,
 }
+import ./saved_text { levels_slot }
 
 with test_tabs
 

@@ -1,25 +1,15 @@
-// Page tests of the rounds that show both twins.
-import test_tabs { BrowserTab, css }
+// Page tests of the rounds that show both twins. Round 6 is the first of them.
+import test_tabs { css }
 import ./pictures/reading { dots_of, passes_drawn }
-import ./playing { bridges_of, go_on, number_in, points_of, shows_knot, start_game, text_of }
+import ./playing { bridges_of, number_in, points_of, question_of, shows_knot, text_of }
 import ./shapes/crossings { silhouette }
 import ./shapes/curve { place }
 import ./shapes/point { point }
 
 with test_tabs
 
-fn first_pair(number: Int) -> BrowserTab {
-  tab = start_game(number)
-  for _ in 1..=5 {
-    tab.click("Knot")
-    go_on(tab)
-  }
-
-  tab
-}
-
 test "a pair has one shape and one knot, and the keys A and B pick a cord" {
-  tab = first_pair(3)
+  tab = question_of(3, 6)
   expect text_of(tab, "h2") == "Near twins. Which is the knot?"
   expect points_of(tab, ".place:first-child .whole") == points_of(tab, ".place:last-child .whole")
   expect not shows_knot(tab, place: 1) and shows_knot(tab, place: 2)
@@ -31,7 +21,7 @@ test "a pair has one shape and one knot, and the keys A and B pick a cord" {
 }
 
 test "once a pair is answered, the one crossing that differs is ringed" {
-  tab = first_pair(4)
+  tab = question_of(4, 6)
   expect tab.count(css(".ring")) == 0
   whole = points_of(tab, ".place:first-child .whole")
   (one, other) = (passes_drawn(whole, bridges_of(tab, 1)), passes_drawn(whole, bridges_of(tab, 2)))
@@ -47,7 +37,7 @@ test "once a pair is answered, the one crossing that differs is ringed" {
 }
 
 test "a pair is shown in close-up on a phone" {
-  tab = first_pair(3)
+  tab = question_of(3, 6)
   picture = css(".place:first-child svg")
   expect tab.attribute(picture, "viewBox") == "0 0 1000 640"
   tab.resize(390, 800)

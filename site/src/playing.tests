@@ -1,12 +1,33 @@
 // Helpers for the page tests, which play by looking at the drawing.
-import test_tabs { BrowserTab, becomes_true, css, open_blank_tab, open_tab, wait }
+import test_tabs { BrowserTab, becomes_true, css, open_blank_tab, wait }
 import ./game/words { loops_name }
 import ./pictures/reading { looks_knotted }
+import ./saved_text { levels_slot, record_slot, saved_level }
 import ./tangles/loops { Loop }
 
-pub fn start_game(number: Int, button: Str = "Play") -> BrowserTab {
-  tab = open_tab("/?game={number}")
+pub const replay_warning = "You've played this game before, so it won't count toward your record."
+
+// All of these are set before the page loads. It then draws few frames, so whole games are quick.
+pub fn open_page(
+  address: Str,
+  record: Str? = none,
+  levels: Str? = none,
+  is_storage_full: Bool = false,
+  window: (Int, Int)? = none,
+  browser: Str = "tab",
+) -> BrowserTab {
+  tab = open_blank_tab(browser: browser)
+  if record is some(text) { tab.store(:local, record_slot, text) }
+  if levels is some(text) { tab.store(:local, levels_slot, text) }
+  if is_storage_full { tab.set_storage_full(true) }
+  if window is some((width, height)) { tab.resize(width, height) }
+  tab.visit(address)
   tab.set_frame_rate(5)
+  tab
+}
+
+pub fn start_game(number: Int, button: Str = "Play") -> BrowserTab {
+  tab = open_page("/?game={number}")
   tab.click(button)
   wait_for_question(tab)
   tab
@@ -14,8 +35,7 @@ pub fn start_game(number: Int, button: Str = "Play") -> BrowserTab {
 
 // Opens the link to one cord. Its round counts from 1.
 pub fn open_cord(number: Int, round: Int, browser: Str = "tab") -> BrowserTab {
-  tab = open_tab("/?game={number}&round={round}", browser: browser)
-  tab.set_frame_rate(5)
+  tab = open_page("/?game={number}&round={round}", browser: browser)
   wait_for_question(tab)
   tab
 }
@@ -101,24 +121,14 @@ pub fn question_of(number: Int, round: Int, button: Str = "Play") -> BrowserTab 
 
 // Opens the report on its own, with this saved for the levels.
 pub fn open_report(levels: Str? = none) -> BrowserTab {
-  tab = open_blank_tab()
-  if levels is some(text) { tab.store(:local, levels_slot, text) }
-  tab.visit("/")
-  tab.set_frame_rate(5)
+  tab = open_page("/", levels: levels)
   tab.click("Practice")
   tab
 }
 
-pub const levels_slot = "knot-or-no-knot-levels"
-
 pub fn practice(tab: BrowserTab, kinds: Str) {
   tab.click("Practice {kinds}")
   wait_for_question(tab)
-}
-
-pub fn saved_level(kind: Loop, level: Int) -> Text {
-  form = `{"standings":[["KIND",{"level":LEVEL,"is_mastered":false}]]}`
-  form.replace("KIND", kind.name).replace("LEVEL", "{level}")
 }
 
 pub fn practice_at(kind: Loop, level: Int) -> BrowserTab {

@@ -1,13 +1,12 @@
 // Page tests of what practice saves, and what it leaves alone.
-import test_tabs { BrowserTab, css, open_blank_tab, open_tab, wait }
+import test_tabs { BrowserTab, css, wait }
 import ./playing {
-  answer_cord, levels_slot, open_report, play_through, points_of, practice, practice_at, row_for,
-  text_of, wait_for_question,
+  answer_cord, open_page, open_report, play_through, points_of, practice, practice_at,
+  replay_warning, row_for, text_of, wait_for_question,
 }
+import ./saved_text { levels_slot, record_slot }
 
 with test_tabs
-
-const record_slot = "knot-or-no-knot"
 
 // Answers this many right, and returns what the last verdict added.
 fn answer_right(tab: BrowserTab, count: Int) -> Text {
@@ -17,8 +16,7 @@ fn answer_right(tab: BrowserTab, count: Int) -> Text {
 
 test "practice changes nothing of the games' record, and a game changes no level" {
   set_time_limit(180s)
-  tab = open_tab("/?game=4242")
-  tab.set_frame_rate(5)
+  tab = open_page("/?game=4242")
   tab.click("Practice")
   practice(tab, "slip loops")
   expect answer_right(tab, 3) == "Up to level 2."
@@ -51,13 +49,10 @@ test "practice changes nothing of the games' record, and a game changes no level
 
 test "an older record opens whole at level 1, and forgetting clears levels and mastery" {
   set_time_limit(180s)
-  tab = open_blank_tab()
   older = `{"best_score":1400,"tallies":[["fold",{"seen":3,"mistaken":2}]],"played":[4242]}`
-  tab.store(:local, record_slot, older)
-  tab.visit("/?game=4242")
-  tab.set_frame_rate(5)
+  tab = open_page("/?game=4242", record: older)
   expect tab.is_visible("Your best is 1,400 points.")
-  expect tab.is_visible("You've played this game before, so it won't count toward your record.")
+  expect tab.is_visible(replay_warning)
   tab.click("Practice")
   expect row_for(tab, "folds") == "2 of 3, Level 1"
   expect tab.texts(css(".level")) == List.filled(5, "Level 1")

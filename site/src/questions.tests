@@ -3,14 +3,14 @@ import test_tabs { BrowserTab, css, wait }
 import ./chance { Chance }
 import ./game/levels { Level }
 import ./game/rounds { deal, round_count }
+import ./game/words { loops_name }
 import ./pictures/drawing { drawing }
 import ./pictures/reading { cord_width, least_gap }
 import ./pictures/scene { scene }
 import ./playing {
-  bridges_of, go_on, number_in, points_of, open_report, practice, saved_level, say, shows_knot,
-  start_game,
+  bridges_of, go_on, number_in, open_report, points_of, practice, say, shows_knot, start_game,
 }
-import ./game/words { loops_name }
+import ./saved_text { saved_level }
 import ./tangles/loops { Loop }
 
 with test_tabs

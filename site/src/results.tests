@@ -1,8 +1,9 @@
 // Page tests of whole games, and of what's remembered from them.
-import test_tabs { css, open_blank_tab, open_tab, wait }
+import test_tabs { css, open_tab, wait }
 import ./playing {
-  go_on, has_knot_in, play_through, points_of, say, shows_knot, start_game, text_of,
+  go_on, has_knot_in, open_page, play_through, points_of, say, shows_knot, start_game, text_of,
 }
+import ./saved_text { record_slot, saved_record }
 
 with test_tabs
 
@@ -109,39 +110,29 @@ test "two tabs add to the same record" {
   (one, other) = (start_game(3), start_game(3))
   one.click("Knot")
   other.click("No knot")
-  expect one.stored(:local, "knot-or-no-knot") is some(saved)
-    and saved.contains(`"seen":2,"mistaken":1`)
-}
-
-// The text that the page saves for a best score of 300, these counts for curls and these games.
-fn saved_record(seen: Int, mistaken: Int, played: Str = "7") -> Text {
-  form =
-    `{"best_score":300,"tallies":[["curl",{"seen":SEEN,"mistaken":MISTAKEN}]],"played":[GAMES]}`
-  form.replace("SEEN", "{seen}").replace("MISTAKEN", "{mistaken}").replace("GAMES", played)
+  expect one.stored(:local, record_slot) is some(saved) and saved.contains(`"seen":2,"mistaken":1`)
 }
 
 // Opens the page with this already saved, and takes game 3's first cord, a free curl, for a knot.
 fn saved_after_a_miss(before: Str) -> Text? {
-  tab = open_blank_tab()
-  tab.store(:local, "knot-or-no-knot", before)
-  tab.visit("/?game=3")
+  tab = open_page("/?game=3", record: before)
   tab.click("Play")
   wait(400ms)
   say(tab, true)
-  tab.stored(:local, "knot-or-no-knot")
+  tab.stored(:local, record_slot)
 }
 
 test "a saved record that can be true is added to" {
   (seen, mistaken) = each((5, 1), (5, 5), (0, 0))
-  expect saved_after_a_miss(saved_record(seen, mistaken))
-    == saved_record(seen + 1, mistaken + 1, played: "7,3")
+  expect saved_after_a_miss(saved_record(300, :curl, seen, mistaken, played: [7]))
+    == saved_record(300, :curl, seen + 1, mistaken + 1, played: [7, 3])
 }
 
 test "a saved record whose counts can't be true is set aside" {
   before = each(
-    saved_record(1, 5),
-    saved_record(5, -1),
-    saved_record(Int.max_value(), 0),
+    saved_record(300, :curl, seen: 1, mistaken: 5, played: [7]),
+    saved_record(300, :curl, seen: 5, mistaken: -1, played: [7]),
+    saved_record(300, :curl, seen: Int.max_value(), mistaken: 0, played: [7]),
     `{"tallies":{"curl":{"seen":1,"mistaken":5}}}`,
   )
   afresh = `{"best_score":0,"tallies":[["curl",{"seen":1,"mistaken":1}]],"played":[3]}`

@@ -1,14 +1,12 @@
 // Page tests of opening a link to one cord.
-import test_tabs { BrowserTab, css, open_blank_tab, open_tab, wait }
+import test_tabs { BrowserTab, css, open_tab, wait }
 import ./playing {
-  bridges_of, crossing_counts, leave, levels_slot, open_cord, play_through, points_of, row_for,
-  saved_level, say, shows_knot, start_game, text_of, wait_for_question,
+  bridges_of, crossing_counts, leave, open_cord, open_page, play_through, points_of, replay_warning,
+  row_for, say, shows_knot, start_game, text_of, wait_for_question,
 }
+import ./saved_text { levels_slot, record_slot, saved_level, saved_record }
 
 with test_tabs
-
-const record_slot = "knot-or-no-knot"
-const replay_warning = "You've played this game before, so it won't count toward your record."
 
 fn verdict_after(tab: BrowserTab, key: Str) -> Text {
   tab.press(key)
@@ -107,24 +105,14 @@ test "a round without a valid game opens the ordinary first screen" {
   expect tab.is_visible("Play") and tab.count(css(".note")) == 0
 }
 
-// The text that's saved for a best of 1,400, folds at 2 of 3 and these games played.
-fn saved_record(played: Str) -> Text {
-  form = `{"best_score":1400,"tallies":[["fold",{"seen":3,"mistaken":2}]],"played":[GAMES]}`
-  form.replace("GAMES", played)
-}
-
-fn open_with_record(address: Str) -> BrowserTab {
-  tab = open_blank_tab()
-  tab.store(:local, record_slot, saved_record("5"))
-  tab.store(:local, levels_slot, saved_level(:fold, 3))
-  tab.visit(address)
-  wait_for_question(tab)
-  tab
-}
+const record_before = saved_record(1400, :fold, seen: 3, mistaken: 2, played: [5])
+const record_after = saved_record(1400, :fold, seen: 3, mistaken: 2, played: [5, 4242])
+const levels_before = saved_level(:fold, 3)
 
 test "a reload asks the same question again, and neither answer changes the best or the report" {
   set_time_limit(120s)
-  tab = open_with_record("/?game=77&round=7")
+  tab = open_page("/?game=77&round=7", record: record_before, levels: levels_before)
+  wait_for_question(tab)
   cord = cords_in(tab)
   expect crossing_counts(tab) == [8] and verdict_after(tab, "n") == "Wrong. It's a knot."
   tab.reload()
@@ -140,21 +128,22 @@ test "an answer that a game would count saves only that the game has been played
   set_time_limit(120s)
 
   // These are a free cord with folds, a pair with folds, and the last round.
-  tab = open_with_record("/?game=4242&round={each(2, 10, 12)}")
-  expect tab.stored(:local, record_slot) == saved_record("5")
+  round = each(2, 10, 12)
+  tab = open_page("/?game=4242&round={round}", record: record_before, levels: levels_before)
+  wait_for_question(tab)
+  expect tab.stored(:local, record_slot) == record_before
   say(tab, each(true, false))
-  expect tab.stored(:local, record_slot) == saved_record("5,4242")
+  expect tab.stored(:local, record_slot) == record_after
   tab.click("Skip")
   leave(tab, "Back to the start")
-  expect tab.stored(:local, record_slot) == saved_record("5,4242")
-  expect tab.stored(:local, levels_slot) == saved_level(:fold, 3)
+  expect tab.stored(:local, record_slot) == record_after
+  expect tab.stored(:local, levels_slot) == levels_before
 }
 
 test "a cord's answer makes its game a replay, so its links can't be used to win a best score" {
   set_time_limit(120s)
   cord = open_cord(4242, 2)
-  game = open_tab("/?game=4242")
-  game.set_frame_rate(5)
+  game = open_page("/?game=4242")
   expect not game.is_visible(replay_warning)
   cord.click("Knot")
   expect game.is_visible(replay_warning) and not open_tab("/?game=4243").is_visible(replay_warning)
@@ -167,9 +156,9 @@ test "a cord's answer makes its game a replay, so its links can't be used to win
 
 test "answering keeps what another tab has saved, even if this tab wasn't told of it" {
   tab = open_cord(4242, 2)
-  tab.store(:local, record_slot, saved_record("5"), is_heard: false)
+  tab.store(:local, record_slot, record_before, is_heard: false)
   tab.click("Knot")
-  expect tab.stored(:local, record_slot) == saved_record("5,4242")
+  expect tab.stored(:local, record_slot) == record_after
 }
 
 test "a link's cord can be answered when nothing can be saved" {

@@ -3,7 +3,7 @@ import test_tabs { BoundingBox, BrowserTab, css, open_tab, wait }
 import ./captions { expect_nothing_covered }
 import ./measuring { holds }
 import ./playing {
-  bridges_of, play_through, practice_at, say, start_game, text_of, wait_for_question,
+  bridges_of, open_page, play_through, practice_at, say, start_game, text_of, wait_for_question,
 }
 
 with test_tabs
@@ -48,8 +48,7 @@ test "a random game's link deals a friend the pair that was picked" {
   set_time_limit(120s)
 
   // The round in this address is ignored, and mustn't get into the link.
-  tab = open_tab("/?round=3")
-  tab.set_frame_rate(5)
+  tab = open_page("/?round=3")
   tab.click("Play")
   wait_for_question(tab)
   _ = play_through(tab, wrong: [])

@@ -1,10 +1,10 @@
 // Page tests in windows of many sizes.
-import test_tabs { BoundingBox, BrowserTab, css, open_blank_tab, open_tab }
+import test_tabs { BoundingBox, BrowserTab, css, open_tab }
 import ./measuring { dots_in, holds, projection }
 import ./pictures/reading { least_gap, passes_drawn }
 import ./playing {
-  go_on, lift, open_report, points_of, bridges_of, practice_at, question_of, say, shows_knot,
-  start_game, practice, wait_for_question, crossing_counts, open_cord, leave,
+  bridges_of, crossing_counts, leave, lift, open_cord, open_page, open_report, points_of, practice,
+  practice_at, question_of, say, shows_knot, start_game, wait_for_question,
 }
 import ./shapes/crossings { silhouette }
 import ./tangles/loops { Loop }
@@ -25,14 +25,9 @@ fn gap_pixels(tab: BrowserTab) -> F64? {
 
 test "in any window, a question's gaps are three pixels wide or it's in close-up" {
   set_time_limit(120s)
-  tab = start_game(3, "Play with no clock")
 
   // Round 1 has one cord, and round 6 a pair.
-  for _ in 1..each(1, 6) {
-    tab.click("Knot")
-    go_on(tab)
-  }
-
+  tab = question_of(3, each(1, 6), "Play with no clock")
   for width in 352..=1216 by 96 {
     for height in 352..=928 by 48 {
       tab.resize(width, height)
@@ -244,9 +239,7 @@ test "every screen of a game with a top score fits the smallest phone, either wa
 test "a link's pair can be read and answered on a small phone" {
   set_time_limit(120s)
   (width, height) = each((320, 568), (375, 553), (568, 320))
-  tab = open_blank_tab()
-  tab.resize(width, height)
-  tab.visit("/?game=4242&round=10")
+  tab = open_page("/?game=4242&round=10", window: (width, height))
   wait_for_question(tab)
   expect crossing_counts(tab) == [11, 11] and tab.is_visible("Game 4242 · round 10")
   expect_question_in_view(tab, width, height)

@@ -1,22 +1,13 @@
 // Page tests of the warning that the browser couldn't save.
-import test_tabs { BoundingBox, BrowserTab, css, open_blank_tab, wait }
+import test_tabs { BoundingBox, BrowserTab, css, wait }
 import ./measuring { holds, projection }
 import ./playing {
-  go_on, leave, open_report, practice, say, start_game, text_of, wait_for_question,
+  go_on, leave, open_page, open_report, practice, say, start_game, text_of, wait_for_question,
 }
 
 with test_tabs
 
 const warning = "Your changes couldn't be saved on this device."
-
-fn open_with_full_storage(address: Str, width: Int, height: Int) -> BrowserTab {
-  tab = open_blank_tab()
-  tab.resize(width, height)
-  tab.set_storage_full(true)
-  tab.visit(address)
-  tab.set_frame_rate(5)
-  tab
-}
 
 // A plain click would scroll its target out from under the warning.
 fn press_uncovered(tab: BrowserTab, target: Str) {
@@ -31,7 +22,7 @@ fn press_uncovered(tab: BrowserTab, target: Str) {
 test "a game can be played on a small phone without dismissing the warning" {
   set_time_limit(120s)
   (width, height) = each((320, 568), (375, 553), (568, 320))
-  tab = open_with_full_storage("/?game=4242", width, height)
+  tab = open_page("/?game=4242", is_storage_full: true, window: (width, height))
   tab.click("Play")
   wait_for_question(tab)
   tab.click("Knot")
@@ -55,7 +46,7 @@ test "a game can be played on a small phone without dismissing the warning" {
 }
 
 test "a link's verdict has the warning, which leaves the way back clear" {
-  tab = open_with_full_storage("/?game=77&round=7", 320, 568)
+  tab = open_page("/?game=77&round=7", is_storage_full: true, window: (320, 568))
   wait_for_question(tab)
   tab.click("Knot")
   tab.click("Skip")
@@ -65,7 +56,7 @@ test "a link's verdict has the warning, which leaves the way back clear" {
 }
 
 test "the first verdict of practice has the warning, which leaves both buttons clear" {
-  tab = open_with_full_storage("/", 320, 568)
+  tab = open_page("/", is_storage_full: true, window: (320, 568))
   tab.click("Practice")
   practice(tab, "curls")
   tab.click("Knot")
