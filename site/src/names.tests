@@ -1,8 +1,7 @@
 // Page tests of telling which cord of a pair is A, and which is B.
 import test_tabs { BrowserTab, css }
-import ./measuring { dots_in, holds, projection }
+import ./measuring { holds, projection, smallest_windows, tangle_in }
 import ./playing { crossing_counts, open_cord, text_of }
-import ./shapes/crossings { silhouette }
 
 with test_tabs
 
@@ -14,16 +13,14 @@ fn expect_name_readable(tab: BrowserTab, place: Int) {
   // This fails if anything is on top of the name.
   tab.point_at(name, box.width / 2.0, box.height / 2.0)
 
-  (drawn, dots) = (projection(tab, place), dots_in(tab, place))
-  passes = silhouette(dots).places.map(along => along.round().to_int_clamped())
-  tangle = dots[passes[0]..=passes[passes.size - 1]]
+  (drawn, tangle) = (projection(tab, place), tangle_in(tab, place))
   expect drawn.gap_pixels() >= 2.0 and not tangle.any(dot => drawn.around(dot, 20.0).overlaps(box))
 }
 
 test "both names can be read on a small phone, where a plug lies in their corner" {
   set_time_limit(120s)
   tab = open_cord(16, 12)
-  for (width, height) in [(568, 320), (320, 568), (375, 553)] {
+  for (width, height) in smallest_windows {
     tab.resize(width, height)
     expect text_of(tab, ".name") == "A | B" and crossing_counts(tab) == [12, 12]
     for place in 1..=2 { expect_name_readable(tab, place) }

@@ -1,5 +1,6 @@
 // Page tests of the rounds that show both twins. Round 6 is the first of them.
 import test_tabs { css }
+import ./measuring { is_close_up }
 import ./pictures/reading { dots_of, passes_drawn }
 import ./playing { bridges_of, number_in, points_of, question_of, shows_knot, text_of }
 import ./shapes/crossings { silhouette }
@@ -38,8 +39,7 @@ test "once a pair is answered, the one crossing that differs is ringed" {
 
 test "a pair is shown in close-up on a phone" {
   tab = question_of(3, 6)
-  picture = css(".place:first-child svg")
-  expect tab.attribute(picture, "viewBox") == "0 0 1000 640"
+  expect not is_close_up(tab)
   tab.resize(390, 800)
-  expect tab.attribute(picture, "viewBox") != "0 0 1000 640"
+  expect is_close_up(tab)
 }

@@ -1,7 +1,8 @@
 // Page tests of sharing one cord from the results.
-import test_tabs { BoundingBox, BrowserTab, css, open_tab, wait }
-import ./captions { expect_nothing_covered }
-import ./measuring { holds }
+import test_tabs { BrowserTab, css, open_tab, wait }
+import ./measuring {
+  expect_apart_inside, expect_nothing_covered, holds, smallest_windows, window_box,
+}
 import ./playing {
   bridges_of, open_page, play_through, practice_at, say, start_game, text_of, wait_for_question,
 }
@@ -88,7 +89,7 @@ test "a shared link is in view, covers nothing, and leaves the buttons where the
 
   // Round 12 is a pair, and round 2 is a free cord with a long explanation.
   for round in [12, 2] {
-    for (width, height) in [(320, 568), (375, 553), (568, 320), (736, 512), (1280, 800)] {
+    for (width, height) in smallest_windows + [(736, 512), (1280, 800)] {
       tab.resize(width, height)
       pick(tab, round)
       rewind(tab)
@@ -100,13 +101,9 @@ test "a shared link is in view, covers nothing, and leaves the buttons where the
       expect tab.bounding_boxes(css(".share, .exit")) == buttons
 
       dialog = tab.bounding_box(css("dialog"))
-      expect holds(BoundingBox { x: 0.0, y: 0.0, width: F64(width), height: F64(height) }, dialog)
-      parts =
-        tab.bounding_boxes(css("dialog :is(.place, .words > *, .tools, .notice, .share, .exit)"))
-      for n, part in parts {
-        expect holds(dialog, part) and not parts[..n].any(other => other.overlaps(part))
-      }
-
+      expect holds(window_box(width, height), dialog)
+      parts = "dialog :is(.place, .words > *, .tools, .notice, .share, .exit)"
+      expect_apart_inside(tab, dialog, parts)
       expect not tab.overflows_horizontally(css("html, dialog, .notice, .share"))
       for place in 1..=tab.count(css(".place")) { expect_nothing_covered(tab, place) }
       tab.click("Close")

@@ -1,27 +1,18 @@
 // Page tests in windows of many sizes.
-import test_tabs { BoundingBox, BrowserTab, css, open_tab }
-import ./measuring { dots_in, holds, projection }
-import ./pictures/reading { least_gap, passes_drawn }
+import test_tabs { BrowserTab, css, open_tab }
+import ./measuring {
+  expect_apart_inside, expect_no_overflow_on_smallest_phone, expect_pair_readable,
+  expect_question_in_view, expect_room_for_any_tangle, expect_wide_gaps_or_close_up, holds,
+  is_close_up, projection, smallest_windows, supported_windows, window_box,
+}
+import ./pictures/reading { passes_drawn }
 import ./playing {
   bridges_of, crossing_counts, leave, lift, open_cord, open_page, open_report, points_of, practice,
   practice_at, question_of, say, shows_knot, start_game, wait_for_question,
 }
-import ./shapes/crossings { silhouette }
 import ./tangles/loops { Loop }
 
 with test_tabs
-
-const least_gap_pixels = 3.0
-
-// How wide a gap is on the screen, or none if the picture is a close-up, which is as large as fits.
-fn gap_pixels(tab: BrowserTab) -> F64? {
-  picture = css(".place:first-child svg")
-  if tab.attribute(picture, "viewBox") != "0 0 1000 640" { return none }
-
-  // In a tall space, the picture is turned on its side.
-  box = tab.bounding_box(picture)
-  least_gap * min(max(box.width, box.height) / 1000.0, min(box.width, box.height) / 640.0)
-}
 
 test "in any window, a question's gaps are three pixels wide or it's in close-up" {
   set_time_limit(120s)
@@ -31,12 +22,12 @@ test "in any window, a question's gaps are three pixels wide or it's in close-up
   for width in 352..=1216 by 96 {
     for height in 352..=928 by 48 {
       tab.resize(width, height)
-      if gap_pixels(tab) is some(gap) { expect gap >= least_gap_pixels }
+      expect_wide_gaps_or_close_up(tab)
     }
   }
 
   // With room to spare, the plug and the earbuds are in the picture too.
-  expect gap_pixels(tab) is not none
+  expect not is_close_up(tab)
 }
 
 test "leaving room for the caption costs no window its three pixels" {
@@ -48,7 +39,7 @@ test "leaving room for the caption costs no window its three pixels" {
   tab = question_of(22, round)
   for (width, height) in windows {
     tab.resize(width, height)
-    expect projection(tab, 1).gap_pixels() >= least_gap_pixels
+    expect projection(tab, 1).gap_pixels() >= 3.0
   }
 }
 
@@ -62,29 +53,10 @@ test "where there's room, the cord doesn't move when it's answered" {
   expect tab.is_visible("4 crossings") and projection(tab, 1) == asked
 }
 
-fn expect_question_in_view(tab: BrowserTab, width: Int, height: Int) {
-  window = BoundingBox { x: 0.0, y: 0.0, width: F64(width), height: F64(height) }
-  expect holds(window, tab.bounding_box(css("main")))
-  parts = tab.bounding_boxes(css("header, .place, h2, .clock, .lift, .choice"))
-  for n, part in parts {
-    expect holds(window, part) and not parts[..n].any(other => other.overlaps(part))
-  }
-}
-
-fn expect_pair_readable(tab: BrowserTab) {
-  for place in 1..=2 {
-    (drawn, dots) = (projection(tab, place), dots_in(tab, place))
-    expect drawn.gap_pixels() >= 2.0
-    mat = tab.bounding_box(css(".place:nth-child({place})"))
-    passes = silhouette(dots).places.map(along => along.round().to_int_clamped())
-    expect dots[passes[0]..=passes[passes.size - 1]].all(dot => holds(mat, drawn.around(dot, 12.0)))
-  }
-}
-
 test "a large pair can be read on a small phone" {
   set_time_limit(120s)
   tab = question_of(22, 6)
-  for (width, height) in [(375, 553), (320, 568), (568, 320)] {
+  for (width, height) in smallest_windows {
     tab.resize(width, height)
     expect_question_in_view(tab, width, height)
     expect_pair_readable(tab)
@@ -106,7 +78,7 @@ fn expect_practice_in_view(tab: BrowserTab, width: Int, height: Int) {
 test "a pair can be read on a small phone before any lift and after each" {
   set_time_limit(180s)
   tab = practice_at(:fold, 5)
-  (width, height) = each((320, 568), (375, 553), (568, 320))
+  (width, height) = each(smallest_windows)
   tab.resize(width, height)
   loop {
     expect_practice_in_view(tab, width, height)
@@ -123,42 +95,24 @@ test "a pair can be read on a small phone before any lift and after each" {
   expect bridges_of(tab, 1).size == 4
 }
 
-// The smallest windows, and those on each side of where the styles change.
-const widths: List<Int> = [320, 375, 554, 568, 735, 736, 1088]
-const heights: List<Int> = [320, 375, 376, 415, 511, 512, 553, 568, 640, 735, 736, 880]
-
-fn is_supported(width: Int, height: Int) -> Bool {
-  width >= 320 and height >= 568 or width >= 375 and height >= 553 or width >= 568 and height >= 320
-}
-
 test "in any window, a question is in view, and the largest tangle would have two-pixel gaps" {
   set_time_limit(240s)
   tab = question_of(3, each(1, 6))
-  for width in widths {
-    for height in heights {
-      if not is_supported(width, height) { continue }
-      tab.resize(width, height)
-      expect_question_in_view(tab, width, height)
-
-      // It's proved that no close-up is larger than this.
-      room = projection(tab, 1).room
-      expect least_gap * min(room.x / 785.0, room.y / 657.0) >= 2.0
-    }
+  for (width, height) in supported_windows {
+    tab.resize(width, height)
+    expect_question_in_view(tab, width, height)
+    expect_room_for_any_tangle(tab)
   }
 }
 
 test "in any window, so is a practice question, with its buttons and the longest heading" {
   set_time_limit(240s)
   tab = practice_at(:slip, each(4, 5))
-  for width in widths {
-    for height in heights + [367, 368, 687, 688] {
-      if not is_supported(width, height) { continue }
-      tab.resize(width, height)
-      expect_practice_in_view(tab, width, height)
-      room = projection(tab, 1).room
-      expect least_gap * min(room.x / 785.0, room.y / 657.0) >= 2.0
-      if gap_pixels(tab) is some(gap) { expect gap >= least_gap_pixels }
-    }
+  for (width, height) in supported_windows {
+    tab.resize(width, height)
+    expect_practice_in_view(tab, width, height)
+    expect_room_for_any_tangle(tab)
+    expect_wide_gaps_or_close_up(tab)
   }
 }
 
@@ -177,16 +131,10 @@ test "in any window, the longest verdicts of practice are in view, and clear of 
   say(tab, shows_knot(tab) == is_right)
   tab.click("Skip")
   expect tab.is_visible(css(".news"))
-  for width in widths {
-    for height in heights {
-      if not is_supported(width, height) { continue }
-      tab.resize(width, height)
-      window = BoundingBox { x: 0.0, y: 0.0, width: F64(width), height: F64(height) }
-      parts = tab.bounding_boxes(css("h1, .stop, .place, .words > *, .tools, .exit"))
-      for n, part in parts {
-        expect holds(window, part) and not parts[..n].any(other => other.overlaps(part))
-      }
-    }
+  for (width, height) in supported_windows {
+    tab.resize(width, height)
+    parts = "h1, .stop, .place, .words > *, .tools, .exit"
+    expect_apart_inside(tab, window_box(width, height), parts)
   }
 }
 
@@ -202,43 +150,36 @@ test "the report fits the smallest phone, with every kind mastered" {
   rows = Loop.all.map(kind => `["KIND",{"level":5,"is_mastered":true}]`.replace("KIND", kind.name))
   tab = open_report(`{"standings":[` + rows.join(",") + `]}`)
   expect tab.texts(css(".level")) == List.filled(5, "Level 5 · mastered")
-  expect_no_overflow(tab)
+  expect_no_overflow_on_smallest_phone(tab)
 }
 
 test "the first screen shows the whole pair of earphones, even on a phone" {
   tab = open_tab("/")
   tab.resize(360, 640)
-  expect tab.attribute(css(".place svg"), "viewBox") == "0 0 1000 640"
-}
-
-fn expect_no_overflow(tab: BrowserTab) {
-  for (width, height) in [(320, 568), (568, 320)] {
-    tab.resize(width, height)
-    expect not tab.overflows_horizontally(css("html"))
-  }
+  expect not is_close_up(tab)
 }
 
 test "every screen of a game with a top score fits the smallest phone, either way up" {
   set_time_limit(120s)
   tab = start_game(3)
   for round in 1..=12 {
-    expect_no_overflow(tab)
+    expect_no_overflow_on_smallest_phone(tab)
     say(tab, shows_knot(tab))
     tab.click("Skip")
-    expect_no_overflow(tab)
+    expect_no_overflow_on_smallest_phone(tab)
     leave(tab, css(".exit"))
     if round < 12 { wait_for_question(tab) }
   }
 
   expect tab.is_visible("12 of 12 right")
-  expect_no_overflow(tab)
+  expect_no_overflow_on_smallest_phone(tab)
   tab.click("Back to the start")
-  expect_no_overflow(tab)
+  expect_no_overflow_on_smallest_phone(tab)
 }
 
 test "a link's pair can be read and answered on a small phone" {
   set_time_limit(120s)
-  (width, height) = each((320, 568), (375, 553), (568, 320))
+  (width, height) = each(smallest_windows)
   tab = open_page("/?game=4242&round=10", window: (width, height))
   wait_for_question(tab)
   expect crossing_counts(tab) == [11, 11] and tab.is_visible("Game 4242 · round 10")
@@ -256,11 +197,8 @@ test "in any window, a link's cords and answers lie just where they did in the g
   round = each(1, 6)
   (player, friend) = (question_of(999_999, round, "Play with no clock"), open_cord(999_999, round))
   parts = css("main, header, .place, .whole, .choice")
-  for width in widths + [1280] {
-    for height in heights + [800] {
-      if not is_supported(width, height) { continue }
-      for tab in [player, friend] { tab.resize(width, height) }
-      expect friend.bounding_boxes(parts) == player.bounding_boxes(parts)
-    }
+  for (width, height) in supported_windows {
+    for tab in [player, friend] { tab.resize(width, height) }
+    expect friend.bounding_boxes(parts) == player.bounding_boxes(parts)
   }
 }

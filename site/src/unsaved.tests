@@ -1,6 +1,6 @@
 // Page tests of the warning that the browser couldn't save.
-import test_tabs { BoundingBox, BrowserTab, css, wait }
-import ./measuring { holds, projection }
+import test_tabs { BrowserTab, css, wait }
+import ./measuring { holds, projection, smallest_windows, window_box }
 import ./playing {
   go_on, leave, open_page, open_report, practice, say, start_game, text_of, wait_for_question,
 }
@@ -21,7 +21,7 @@ fn press_uncovered(tab: BrowserTab, target: Str) {
 
 test "a game can be played on a small phone without dismissing the warning" {
   set_time_limit(120s)
-  (width, height) = each((320, 568), (375, 553), (568, 320))
+  (width, height) = each(smallest_windows)
   tab = open_page("/?game=4242", is_storage_full: true, window: (width, height))
   tab.click("Play")
   wait_for_question(tab)
@@ -30,7 +30,7 @@ test "a game can be played on a small phone without dismissing the warning" {
   expect text_of(tab, "h2") == "Wrong. It falls free." and tab.is_visible(warning)
   press_uncovered(tab, "Next cord")
   wait_for_question(tab)
-  window = BoundingBox { x: 0.0, y: 0.0, width: F64(width), height: F64(height) }
+  window = window_box(width, height)
   expect tab.bounding_boxes(css(".clock, .choice")).count(part => holds(window, part)) == 3
   press_uncovered(tab, "No knot")
   tab.click("Skip")
