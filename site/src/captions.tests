@@ -2,7 +2,6 @@
 import test_tabs { css }
 import ./measuring { expect_nothing_covered }
 import ./playing { question_of, say, text_of }
-import ./shapes/crossings { crossings }
 
 with test_tabs
 

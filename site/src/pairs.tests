@@ -1,6 +1,5 @@
 // Page tests of the rounds that show both twins. Round 6 is the first of them.
 import test_tabs { css }
-import ./measuring { is_close_up }
 import ./pictures/reading { dots_of, passes_drawn }
 import ./playing { bridges_of, number_in, points_of, question_of, shows_knot, text_of }
 import ./shapes/crossings { silhouette }
@@ -35,11 +34,4 @@ test "once a pair is answered, the one crossing that differs is ringed" {
   middle = point(number_in(tab, ring, "cx"), number_in(tab, ring, "cy"))
   dots = dots_of(whole)
   expect middle.distance(place(dots, silhouette(dots).places[at])) < 5.0
-}
-
-test "a pair is shown in close-up on a phone" {
-  tab = question_of(3, 6)
-  expect not is_close_up(tab)
-  tab.resize(390, 800)
-  expect is_close_up(tab)
 }

@@ -11,6 +11,16 @@ fn press_at(tab: BrowserTab, x: F64, y: F64) {
   tab.pointer_up()
 }
 
+test "a double click on Next cord doesn't answer the next question" {
+  tab = start_game(1)
+  tab.click("Knot")
+  wait(8s)
+  tab.click("Next cord")
+  wait(150ms)
+  tab.click("No knot")
+  expect tab.is_visible("Will it pull into a knot?")
+}
+
 test "a click that's just too late doesn't skip the result" {
   tab = start_game(1)
   tab.set_reduced_motion(true)

@@ -1,4 +1,4 @@
-// Page tests of sharing one cord from the results.
+// Page tests of copying a link to one cord from the results.
 import test_tabs { BrowserTab, css, open_tab, wait }
 import ./measuring {
   expect_apart_inside, expect_nothing_covered, holds, smallest_windows, window_box,

@@ -1,8 +1,11 @@
 // Page tests of opening a link to one cord.
 import test_tabs { BrowserTab, css, open_tab, wait }
+import ./measuring {
+  expect_pair_readable, expect_question_in_view, smallest_windows, supported_windows,
+}
 import ./playing {
-  bridges_of, crossing_counts, leave, open_cord, open_page, play_through, points_of, replay_warning,
-  row_for, say, shows_knot, start_game, text_of, wait_for_question,
+  bridges_of, crossing_counts, leave, open_cord, open_page, play_through, points_of, question_of,
+  replay_warning, row_for, say, shows_knot, start_game, text_of, wait_for_question,
 }
 import ./saved_text { levels_slot, record_slot, saved_level, saved_record }
 
@@ -165,4 +168,30 @@ test "a link's cord can be answered when nothing can be saved" {
   tab = open_cord(4242, 2)
   tab.set_storage_full(true)
   expect verdict_after(tab, "n") == "Right! It falls free."
+}
+
+test "a link's pair can be read and answered on a small phone" {
+  set_time_limit(120s)
+  (width, height) = each(smallest_windows)
+  tab = open_page("/?game=4242&round=10", window: (width, height))
+  wait_for_question(tab)
+  expect crossing_counts(tab) == [11, 11] and tab.is_visible("Game 4242 · round 10")
+  expect_question_in_view(tab, width, height)
+  expect_pair_readable(tab)
+  expect not tab.overflows_horizontally(css("html, h1"))
+  tab.press("b")
+  tab.click("Skip")
+  expect tab.is_visible("Right! B is the knot.") and tab.count(css(".points, .score")) == 0
+  expect not tab.overflows_horizontally(css("html, .exit"))
+}
+
+test "in any window, a link's cords and answers lie just where they did in the game" {
+  set_time_limit(240s)
+  round = each(1, 6)
+  (player, friend) = (question_of(999_999, round, "Play with no clock"), open_cord(999_999, round))
+  parts = css("main, header, .place, .whole, .choice")
+  for (width, height) in supported_windows {
+    for tab in [player, friend] { tab.resize(width, height) }
+    expect friend.bounding_boxes(parts) == player.bounding_boxes(parts)
+  }
 }
