@@ -105,7 +105,7 @@ These gaps are shared by all the rules:
 - Their text follows the browser where there's room, as at 1024 by 600. Otherwise it's smaller than the browser asks for, but never smaller than with a 16-pixel font. In the three smallest windows it stays at that size.
 - Nothing is promised for a font over 24 pixels.
 - The other screens follow the browser, and scroll. But the results shrink with a cord that's pulled again in front of them, and go back to its tile when it's closed.
-- Only tested: test/fonts.mjs plays on phones at 20 and 24 pixels. test/text_sizes.mjs tries each kind of question and reveal in about thirty windows at 18 and 24, and in more if it's given the fonts to try.
+- Only tested: test/large_font_on_phones.mjs plays on phones at 20 and 24 pixels. test/every_font_and_window.mjs tries each kind of question and reveal in about thirty windows at 18 and 24, and in more if it's given the fonts to try.
 
 **No caption or name covers a crossing or the ring, before or during the pull.**
 - They have a strip along the top of the mat, and the picture below it holds every crossing and the whole ring. Only the final stamp leaves the strip, to lie beside the taut cord.

@@ -4,6 +4,7 @@
 // comes from the pixels alone.
 import assert from "node:assert/strict";
 import { withTab } from "./browser/chromium.mjs";
+import { answer, goOn, startGame } from "./browser/playing.mjs";
 import { lift, startPractice } from "./browser/practice.mjs";
 
 const sittings = [
@@ -166,34 +167,32 @@ async function knotsShown(tab) {
 }
 
 async function answerRight(tab, knots) {
-  await tab.leaveBy(`.choice:nth-of-type(${knots[0] ? 1 : 2})`);
+  await answer(tab, knots[0]);
   await tab.waitFor(".exit");
-  assert.match(await tab.run(() => document.querySelector("h2").textContent), /^Right!/);
-  await tab.leaveBy(".exit");
+  assert.match(await tab.textOf("h2"), /^Right!/);
+  await goOn(tab);
 }
 
 await withTab(process.env.SITE, async (tab) => {
   await tab.skipPauses();
-  const features = [{ name: "prefers-reduced-motion", value: "reduce" }];
-  await tab.send("Emulation.setEmulatedMedia", { features });
-  for (const { game, ...screen } of sittings) {
-    await tab.send("Emulation.setDeviceMetricsOverride", { ...screen, mobile: false });
-    await tab.visit(`/?game=${game}`);
-    await tab.click(".title button:not(.primary)");
+  await tab.reduceMotion();
+  for (const { game, width, height, deviceScaleFactor } of sittings) {
+    await tab.resize(width, height, deviceScaleFactor);
+    await startGame(tab, game);
     for (let round = 1; round <= 12; round++) {
       await playRound(tab).catch((cause) => {
-        throw new Error(`game ${game}, round ${round}, ${screen.width} pixels wide`, { cause });
+        throw new Error(`game ${game}, round ${round}, ${width} pixels wide`, { cause });
       });
     }
 
     await tab.waitFor(".summary");
   }
 
-  for (const { kind, level, ...screen } of drills) {
-    await tab.send("Emulation.setDeviceMetricsOverride", { ...screen, mobile: false });
+  for (const { kind, level, width, height, deviceScaleFactor } of drills) {
+    await tab.resize(width, height, deviceScaleFactor);
     await startPractice(tab, kind, level);
     await liftEveryLoop(tab).catch((cause) => {
-      throw new Error(`${kind} at level ${level}, ${screen.width} pixels wide`, { cause });
+      throw new Error(`${kind} at level ${level}, ${width} pixels wide`, { cause });
     });
   }
 });

@@ -3,6 +3,7 @@
 // copied by hand, so this fails unless all of it is in view and can be selected.
 import assert from "node:assert/strict";
 import { withTab } from "./browser/chromium.mjs";
+import { answer, goOn, pickCord, startGame } from "./browser/playing.mjs";
 
 const [width, height] = [320, 568];
 
@@ -36,18 +37,16 @@ function look() {
 }
 
 await withTab(process.env.SITE, async (tab) => {
-  const features = [{ name: "prefers-reduced-motion", value: "reduce" }];
-  await tab.send("Emulation.setEmulatedMedia", { features });
-  await tab.send("Emulation.setDeviceMetricsOverride", { width, height, deviceScaleFactor: 2, mobile: false });
+  await tab.reduceMotion();
+  await tab.resize(width, height, 2);
   await tab.send("Browser.setPermission", { permission: { name: "clipboard-write" }, setting: "denied" });
-  await tab.visit("/?game=77");
-  await tab.click(".title button:not(.primary)");
+  await startGame(tab, 77);
   for (let round = 1; round <= 12; round++) {
-    await tab.leaveBy(".choice");
-    await tab.leaveBy(".exit");
+    await answer(tab);
+    await goOn(tab);
   }
 
-  await tab.click(".tile:nth-child(12)");
+  await pickCord(tab, 12);
   await tab.waitFor(".share:not([inert])");
   await press(tab, ".share");
   await tab.waitFor(".address");

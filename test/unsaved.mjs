@@ -4,6 +4,7 @@
 // a readable warning just when the browser can't save.
 import assert from "node:assert/strict";
 import { withTab } from "./browser/chromium.mjs";
+import { answer, startGame } from "./browser/playing.mjs";
 import { assertInSight, smallestWindows } from "./browser/sight.mjs";
 
 const warning = "Your changes couldn't be saved on this device.";
@@ -48,37 +49,34 @@ function contrastOf(words) {
   return Math.max(...luminances) / Math.min(...luminances);
 }
 
-async function playRounds(tab, storage, count, what) {
+async function playRounds(tab, storage, count, what, exit = "Next cord") {
   for (let round = 1; round <= count; round++) {
     const where = `${what} with ${storage} storage, cord ${round}`;
     await assertInSight(tab, windows, where);
-    await tab.leaveBy(".choice");
+    await answer(tab);
     await assertInSight(tab, windows, `${where}, once it's answered`);
     const contrast = await tab.run(contrastOf, warning);
     assert(storage === "working" ? contrast === undefined : contrast >= leastContrast, `${where}: contrast ${contrast}`);
-    await tab.leaveBy(".exit");
+    await tab.leaveBy(exit);
   }
 }
 
 await withTab(process.env.SITE, async (tab) => {
-  const features = [{ name: "prefers-reduced-motion", value: "reduce" }];
-  await tab.send("Emulation.setEmulatedMedia", { features });
-  await tab.send("Page.enable");
+  await tab.reduceMotion();
   for (const [storage, prepare] of Object.entries(storages)) {
-    const { identifier } = await tab.send("Page.addScriptToEvaluateOnNewDocument", { source: `(${prepare})()` });
+    const stopPreparing = await tab.runBeforeLoad(prepare);
 
     // Round 6 is the first pair.
-    await tab.visit("/?game=4242");
-    await tab.click(".title button:not(.primary)");
+    await startGame(tab, 4242);
     await playRounds(tab, storage, 6, "a game");
 
     // This is a free cord with slip loops, which has the longest verdict.
     await tab.visit("/?game=4242&round=5");
-    await playRounds(tab, storage, 1, "a link");
+    await playRounds(tab, storage, 1, "a link", "Back to the start");
 
-    await tab.click(".title button:last-child");
-    await tab.click(".report li button");
+    await tab.click("Practice");
+    await tab.click("Practice curls");
     await playRounds(tab, storage, 2, "practice");
-    await tab.send("Page.removeScriptToEvaluateOnNewDocument", { identifier });
+    await stopPreparing();
   }
 });

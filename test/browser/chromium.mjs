@@ -52,11 +52,26 @@ function connect(chromium) {
   };
 }
 
+// The text of a call that the page can make. A function is sent as its source, so it can use nothing
+// but its arguments, which may be other functions.
+function callOf(work, values) {
+  const isCode = (value) => typeof value === "function" || value instanceof RegExp;
+  return `(${work})(${values.map((value) => (isCode(value) ? value : JSON.stringify(value))).join(", ")})`;
+}
+
+// This runs in the page. The label is all that the button says, or a pattern for that.
+function buttonSaying(label) {
+  return [...document.querySelectorAll("button")].find((button) => {
+    const says = button.ariaLabel ?? button.textContent;
+    return label instanceof RegExp ? label.test(says) : says === label;
+  });
+}
+
 function tabOn(send, origin) {
-  // Calls a function in the page. It's sent as text, so it can use nothing but its arguments.
+  // Calls a function in the page.
   async function run(work, ...values) {
     const { result, exceptionDetails } = await send("Runtime.evaluate", {
-      expression: `(${work})(...${JSON.stringify(values)})`,
+      expression: callOf(work, values),
       awaitPromise: true,
       returnByValue: true,
     });
@@ -65,54 +80,66 @@ function tabOn(send, origin) {
     return result.value;
   }
 
-  async function waitFor(selector) {
+  // Calls a function in each later page, before it loads. Returns a function that puts an end to that.
+  async function runBeforeLoad(work, ...values) {
+    await send("Page.enable");
+    const { identifier } = await send("Page.addScriptToEvaluateOnNewDocument", { source: callOf(work, values) });
+    return () => send("Page.removeScriptToEvaluateOnNewDocument", { identifier });
+  }
+
+  async function waitUntilFound(find, wanted) {
     const deadline = Date.now() + 60_000;
-    while (!(await run((wanted) => document.querySelector(wanted) !== null, selector))) {
-      if (Date.now() > deadline) throw new Error(`${selector} never appeared`);
+    while (!(await run((find, wanted) => Boolean(find(wanted)), find, wanted))) {
+      if (Date.now() > deadline) throw new Error(`${wanted} never appeared`);
       await new Promise((resolve) => setTimeout(resolve, 30));
     }
   }
 
-  async function click(selector) {
-    await waitFor(selector);
-    await run((wanted) => document.querySelector(wanted).click(), selector);
+  const waitFor = (selector) => waitUntilFound((wanted) => document.querySelector(wanted), selector);
+
+  async function click(label) {
+    await waitUntilFound(buttonSaying, label);
+    await run((find, label) => find(label).click(), buttonSaying, label);
   }
 
   // For a button that leaves its screen. The page drops a press that comes too soon, so this goes
   // on pressing until the button has gone.
-  async function leaveBy(selector) {
-    await waitFor(selector);
-    await run(async (wanted) => {
-      const button = document.querySelector(wanted);
+  async function leaveBy(label) {
+    await waitUntilFound(buttonSaying, label);
+    await run(async (find, label) => {
+      const button = find(label);
       const deadline = Date.now() + 60_000;
       while (button.isConnected) {
-        if (Date.now() > deadline) throw new Error(`${wanted} never took a press`);
+        if (Date.now() > deadline) throw new Error(`${label} never took a press`);
         button.click();
         await new Promise((resolve) => setTimeout(resolve, 10));
       }
-    }, selector);
+    }, buttonSaying, label);
   }
 
-  async function resize(width, height) {
-    await send("Emulation.setDeviceMetricsOverride", { width, height, deviceScaleFactor: 1, mobile: false });
+  async function resize(width, height, deviceScaleFactor = 1) {
+    await send("Emulation.setDeviceMetricsOverride", { width, height, deviceScaleFactor, mobile: false });
     await run(() => new Promise((resolve) => requestAnimationFrame(() => requestAnimationFrame(resolve))));
   }
 
   // Later pages take a press at once, for a script that isn't about presses and has many to make.
-  async function skipPauses() {
-    const hurry = () => {
+  function skipPauses() {
+    return runBeforeLoad(() => {
       const later = setTimeout;
       window.setTimeout = (work, ms, ...values) => later(work, ms <= 350 ? Math.min(ms, 10) : ms, ...values);
-    };
+    });
+  }
 
-    await send("Page.enable");
-    await send("Page.addScriptToEvaluateOnNewDocument", { source: `(${hurry})()` });
+  // A pull or a lift then ends as soon as it begins.
+  function reduceMotion() {
+    return send("Emulation.setEmulatedMedia", { features: [{ name: "prefers-reduced-motion", value: "reduce" }] });
   }
 
   // This is the size that a person picks in the browser's settings.
   const setFont = (pixels) => send("Page.setFontSizes", { fontSizes: { standard: pixels } });
+  const textOf = (selector) => run((wanted) => document.querySelector(wanted).textContent, selector);
   const visit = (path) => send("Page.navigate", { url: origin + path });
-  return { send, run, waitFor, click, leaveBy, resize, setFont, skipPauses, visit };
+  return { send, run, runBeforeLoad, waitFor, click, leaveBy, resize, reduceMotion, setFont, skipPauses, textOf, visit };
 }
 
 export async function withTab(site, work) {

@@ -1,20 +1,15 @@
 // Steps of practice, for the scripts that look at the built site.
 const pause = (ms) => new Promise((resolve) => setTimeout(resolve, ms));
 
-// With no games played, the report has its rows in this order.
-const kinds = ["curl", "twist", "fold", "coil", "slip"];
+const namesOfKinds = { curl: "curls", twist: "twists", fold: "folds", coil: "coils", slip: "slip loops" };
 
 // Opens a question of this kind and level. Its cord is the same on every run.
 export async function startPractice(tab, kind, level) {
-  await tab.send("Page.enable");
-  const { identifier } = await tab.send("Page.addScriptToEvaluateOnNewDocument", {
-    source: `(${prepare})(${JSON.stringify({ standings: [[kind, { level }]] })})`,
-  });
-
+  const stopPreparing = await tab.runBeforeLoad(prepare, { standings: [[kind, { level }]] });
   await tab.visit("/");
-  await tab.click(".title button:last-child");
-  await tab.send("Page.removeScriptToEvaluateOnNewDocument", { identifier });
-  await tab.click(`.report li:nth-child(${kinds.indexOf(kind) + 1}) button`);
+  await tab.click("Practice");
+  await stopPreparing();
+  await tab.click(`Practice ${namesOfKinds[kind]}`);
   await tab.waitFor(".question");
 
   // The page ignores a press that comes too soon.
@@ -38,7 +33,7 @@ export async function lift(tab) {
   if (await tab.run(() => document.querySelector(".lift").disabled)) return false;
   const lineOf = () => tab.run(() => document.querySelector(".whole").getAttribute("points"));
   const before = await lineOf();
-  await tab.click(".lift");
+  await tab.click("Lift a loop");
   while ((await lineOf()) === before) await pause(30);
   await tab.waitFor(".mat:not(:has(.held))");
   return true;

@@ -4,10 +4,12 @@
 // the browser where there's room.
 import assert from "node:assert/strict";
 import { withTab } from "./browser/chromium.mjs";
+import { answer, goOn, pickCord, startGame } from "./browser/playing.mjs";
 import { lift, startPractice } from "./browser/practice.mjs";
 import { assertInSight, manyWindows, smallestWindows } from "./browser/sight.mjs";
 
-// For a longer search in all the windows, name the fonts, as in `node test/text_sizes.mjs 17 20 24`.
+// For a longer search in all the windows, name the fonts, as in
+// `node test/every_font_and_window.mjs 17 20 24`.
 const named = process.argv.slice(2).map(Number);
 const fonts = named.length > 0 ? named : [18, 24];
 const roomyWindows = [[768, 1100], [1024, 600], [1280, 800]];
@@ -54,22 +56,19 @@ function stopTime() {
 }
 
 await withTab(process.env.SITE, async (tab) => {
-  const features = [{ name: "prefers-reduced-motion", value: "reduce" }];
-  await tab.send("Emulation.setEmulatedMedia", { features });
-  await tab.send("Page.enable");
-  await tab.send("Page.addScriptToEvaluateOnNewDocument", { source: `(${stopTime})()` });
+  await tab.reduceMotion();
+  await tab.runBeforeLoad(stopTime);
 
   // Round 5 is a free cord with slip loops, which has the longest verdict. Round 6 is a pair.
-  await tab.visit("/?game=4242");
-  await tab.click(".title .primary");
+  await startGame(tab, 4242, "Play");
   for (let round = 1; round <= 12; round++) {
     if (round === 5 || round === 6) await checkEveryFont(tab, `round ${round}`);
-    await tab.leaveBy(".choice");
+    await answer(tab);
     if (round === 5) await checkVerdict(tab, `the verdict of round ${round}`);
-    await tab.leaveBy(".exit");
+    await goOn(tab);
   }
 
-  await tab.click(".tile:nth-child(5)");
+  await pickCord(tab, 5);
   await checkEveryFont(tab, "a cord that's pulled again");
 
   for (const level of [4, 5]) {
@@ -78,6 +77,6 @@ await withTab(process.env.SITE, async (tab) => {
     await checkEveryFont(tab, `practice at level ${level}`);
   }
 
-  await tab.leaveBy(".choice");
+  await answer(tab);
   await checkVerdict(tab, "a verdict in practice");
 });
