@@ -10,15 +10,14 @@ export const manyWindows = widths
   .flatMap((width) => heights.map((height) => [width, height]))
   .filter(([width, height]) => smallestWindows.some(([least, lowest]) => width >= least && height >= lowest));
 
-// This runs in the page. It returns the first fault that it finds, or nothing.
-function faultInRound() {
+// The next four functions run in the page. These two allow for layout's rounding to a 64th of a pixel.
+const holds = (a, b) => Math.max(a.left - b.left, b.right - a.right, a.top - b.top, b.bottom - a.bottom) < 0.05;
+const overlap = (a, b) => Math.min(b.right - a.left, a.right - b.left, b.bottom - a.top, a.bottom - b.top) > 0.05;
+
+// Returns the first reason that a part of the screen can't be seen or pressed, or nothing.
+function faultInParts(holds, overlap) {
   const screen = document.querySelector("dialog[open]") ?? document.documentElement;
   if (screen.scrollHeight > screen.clientHeight || screen.scrollWidth > screen.clientWidth) return "it scrolls";
-
-  // Layout rounds to a 64th of a pixel.
-  const slack = 0.05;
-  const holds = (a, b) => Math.max(a.left - b.left, b.right - a.right, a.top - b.top, b.bottom - a.bottom) < slack;
-  const overlap = (a, b) => Math.min(b.right - a.left, a.right - b.left, b.bottom - a.top, a.bottom - b.top) > slack;
 
   // A narrow window clips the page's name away, and leaves it for screen readers.
   const parts = [...screen.querySelectorAll("header > *, .place, .prompt > *, .words > *, .round :is(button, input)")]
@@ -41,10 +40,18 @@ function faultInRound() {
       }
     }
   }
+}
 
-  // The rest is about any tangle that a question could have, and not just the one that it has.
-  const answers = [...screen.querySelectorAll(".choice")].map((answer) => answer.getBoundingClientRect());
-  const places = answers.length > 0 ? [...screen.querySelectorAll(".place")] : [];
+// Returns the first reason that a question's mat wouldn't do for some tangle, or nothing. That's any
+// tangle that it could have, and not just the one that it has.
+function faultInMat(holds, overlap) {
+  // These are in the picture's units. A tangle's beads keep between the cord's two ends, and the
+  // cord with its dark edge reaches a little further.
+  const [leftEnd, rightEnd, edgeReach, tableHeight] = [110, 850, 12, 640];
+  const tangleCorners = [[leftEnd - edgeReach, 0], [rightEnd + edgeReach, tableHeight]];
+
+  const answers = [...document.querySelectorAll(".choice")].map((answer) => answer.getBoundingClientRect());
+  const places = answers.length > 0 ? [...document.querySelectorAll(".place")] : [];
   for (const [n, place] of places.entries()) {
     const picture = place.querySelector("svg");
     const [mat, room] = [place, picture].map((part) => part.getBoundingClientRect());
@@ -63,7 +70,7 @@ function faultInRound() {
     if (document.elementFromPoint(box.x + box.width / 2, box.y + box.height / 2) !== name) return "a name is covered";
 
     // A close-up's tangle may fill its picture. On the whole table, it keeps between the cord's ends.
-    const [from, to] = [[98, 0], [862, 640]].map(([x, y]) => new DOMPoint(x, y).matrixTransform(toScreen));
+    const [from, to] = tangleCorners.map(([x, y]) => new DOMPoint(x, y).matrixTransform(toScreen));
     const reach = place.matches(".close-up") ? room : new DOMRect(from.x, from.y, to.x - from.x, to.y - from.y);
     if (overlap(box, reach)) return "a name could lie on a tangle";
 
@@ -76,7 +83,7 @@ export async function assertInSight(tab, windows, what) {
   await tab.waitFor(".round:not(:has([inert]))");
   for (const [width, height] of windows) {
     await tab.resize(width, height);
-    const fault = await tab.run(faultInRound);
+    const fault = (await tab.run(faultInParts, holds, overlap)) ?? (await tab.run(faultInMat, holds, overlap));
     assert(fault === undefined, `${what}, ${width} by ${height}: ${fault}`);
   }
 }
