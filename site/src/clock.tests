@@ -1,6 +1,6 @@
 // Page tests of a game's clock.
-import test_tabs { css, wait }
-import ./playing { leave, say, shows_knot, start_game, text_of }
+import test_tabs { becomes_true, css, wait }
+import ./playing { leave, say, shows_knot, start_game, text_of, wait_for_question }
 
 with test_tabs
 
@@ -46,4 +46,23 @@ test "when time runs out the cord is pulled anyway, and a late key does nothing"
   tab.press(if is_knot { "k" } else { "n" })
   tab.click("Skip")
   expect text_of(tab, "h2").starts_with("Too slow.") and text_of(tab, ".score") == "0 points"
+}
+
+test "a game in which every clock runs out scores nothing, and judges no loop" {
+  set_time_limit(120s)
+  tab = start_game(22)
+  for n, seconds in [10, 8, 8, 8, 10, 12, 10, 12, 12, 15, 12, 15] {
+    expect text_of(tab, "[role=timer]") == "{seconds} s"
+    expect becomes_true(16s, () => text_of(tab, "h2") == "Out of time. Pulling…")
+    tab.click("Skip")
+    if n + 1 == 6 { expect text_of(tab, "h2") == "Too slow. B is the knot." }
+    leave(tab, css(".exit"))
+    if n + 1 < 12 { wait_for_question(tab) }
+  }
+
+  expect text_of(tab, "h2, .best") == "0 of 12 right | 0 points."
+  expect text_of(tab, ".report h3") == "No loop has fooled you yet"
+  expect tab.texts(css(".tally")) == List.filled(5, "none judged yet")
+  tab.click("Back to the start")
+  expect tab.is_visible("Play") and tab.count(css(".best")) == 0
 }

@@ -49,6 +49,17 @@ test "a cord's link asks its question with no clock, points or lifting, and is l
   expect points_of(tab, ".whole") == cord
 }
 
+test "a pair's keys don't answer a lone cord, as in README.md's example" {
+  tab = open_cord(4242, 2)
+  expect text_of(tab, "header") == "Game 4242 · round 2"
+  tab.press("a")
+  tab.press("b")
+  expect tab.is_visible("Will it pull into a knot?")
+  expect verdict_after(tab, "n") == "Right! It falls free."
+  expect text_of(tab, ".words p")
+    == "It was all folds and slack, one crossing away from an overhand knot."
+}
+
 test "the first and last rounds of the last game have links" {
   set_time_limit(120s)
   (round, crossings, key, verdict) = each<(Int, List<Int>, Str, Str)>(

@@ -1,7 +1,7 @@
 // Page tests of pulling a cord once it's answered.
 import test_tabs { css, wait }
 import ./pictures/reading { dots_of }
-import ./playing { points_of, say, shows_knot, start_game, text_of }
+import ./playing { open_cord, points_of, say, shows_knot, start_game, text_of }
 
 with test_tabs
 
@@ -66,4 +66,21 @@ test "someone who prefers less motion gets the result at once" {
   tab.set_reduced_motion(true)
   tab.click("Knot")
   expect tab.count(css(".taut")) == 1 and tab.is_visible("Next cord")
+}
+
+test "at every place of the slider, the caption says what has been undone" {
+  tab = open_cord(77, 1)
+  tab.press("k")
+  tab.click("Skip")
+  slider = "How far it's pulled"
+  expect tab.attribute(slider, "min") == "0" and tab.attribute(slider, "max") == "126"
+  for frames in 0..=126 {
+    tab.type(slider, "{frames}")
+    expect text_of(tab, ".caption") == match frames {
+      0..=29 => "4 crossings"
+      30..=84 => "3 crossings · untwisted a curl"
+      85..=125 => "3 crossings · tightening"
+      else => "Knot"
+    }
+  }
 }
