@@ -48,13 +48,8 @@
   .pair > :global(.mat) { margin-inline: -0.375rem }
 }
 
-/*
- * For two-pixel gaps, the largest close-up needs 262 by 219 pixels. In these windows it wouldn't get
- * them in the frame that's shared with the reveal, so the question's panel gives way. The mat stops
- * growing before a place would be tall enough to turn its cord on end.
- */
-@media (height < 43rem) and (height < 688px) and (orientation: portrait) {
-  .round.pair { grid-template-rows: minmax(0, 32rem) minmax(4.25rem, 1fr) }
+/* In the shortest windows, round.css gives this panel less height than a reveal's, and says so by a name. */
+@container packed-upright (width > 0) {
   .pair .question { grid-template-rows: auto minmax(0, 4.25rem); gap: 0.25rem 0.5rem }
   .pair .prompt { grid-template-columns: auto minmax(0, 1fr); gap: 0.5rem; line-height: 1.25rem }
   .pair .prompt h2 { font-size: 0.8rem; line-height: inherit; white-space: nowrap }
@@ -69,8 +64,7 @@
   .pair .liftable .lift { font-size: 0.8rem }
 }
 
-@media (height < 23rem) and (height < 368px) and (orientation: landscape) {
-  .round { grid-template-rows: minmax(0, 16rem) minmax(2.75rem, 1fr) }
+@container packed-flat (width > 0) {
   .question { --choice: 8.5rem; gap: 0.5rem }
   .prompt { gap: 0; padding: 0 }
   .prompt h2 { font-size: 0.9rem; white-space: nowrap }

@@ -39,7 +39,13 @@ pub view Question(
     answer(:too_slow)
   }
 
-  <section class="round" class.pair={puzzle.is_pair} aria-label="Question" tabindex="-1" autofocus>
+  <section
+    class="round asking"
+    class.pair={puzzle.is_pair}
+    aria-label="Question"
+    tabindex="-1"
+    autofocus
+  >
     <Mat puzzle={puzzle} lifted={lifted else 0}/>
     <div class="panel question" class.liftable={lifted is not none}>
       <div class="prompt">

@@ -1,8 +1,5 @@
 .reveal { grid-template: "words exit" 1fr "tools exit" auto / minmax(0, 1fr) 13rem; gap: 0.25rem 2.25rem }
 
-/* If a verdict or a shared link doesn't fit the frame, the mat gives way. */
-.round { grid-template-rows: minmax(0, 1fr) minmax(var(--panel), auto) }
-
 .words { grid-area: words; display: flex; flex-wrap: wrap; align-items: baseline; gap: 0.1rem 0.75rem }
 .words p { flex-basis: 100%; color: var(--faint); line-height: 1.3 }
 .right, .points { color: var(--free) }

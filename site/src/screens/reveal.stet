@@ -64,7 +64,7 @@ pub view Reveal(
     if prefers_stillness() { stop_at(@total) } else { pull(from: lifted) }
   }
 
-  <section class="round" aria-label="Reveal">
+  <section class="round revealing" aria-label="Reveal">
     <Mat puzzle={puzzle} undone={@undone} lifted={lifted} shows_twin={@shows_twin}/>
     <div class="panel reveal" class.shareable={source is not none}>
       <div class="words" role="status">
