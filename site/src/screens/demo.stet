@@ -38,9 +38,5 @@ pub view Demo() {
     }
   }
 
-  <Mat
-    puzzle={@puzzle}
-    undone={if @undone == 0 { none } else { @undone }}
-    keeps_ends_in_view={true}
-  />
+  <Mat puzzle={@puzzle} undone={if @undone == 0 { none } else { @undone }} is_demo={true}/>
 }

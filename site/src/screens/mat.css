@@ -12,6 +12,11 @@
   .mat { grid-auto-flow: row; grid-auto-rows: 1fr }
 }
 
+/* A pair that's asked about needs almost all of a small phone's width, to have room for its names. */
+@media (width < 40rem) and (orientation: landscape) {
+  .candidates { margin-inline: -0.375rem }
+}
+
 /* The name and the caption have a strip along the top, and every crossing is in the picture below. */
 .labels, .picture { --strip: 2.75em; font-size: min(1rem, max(16px, min(100cqw / 26, 100cqh / 18))) }
 .labels { display: flex; align-items: center; gap: 0.4em; height: var(--strip); padding: 0.25em 0.6em 0 }
@@ -22,9 +27,14 @@
 /* They lie over a tail that strays into the strip. */
 .labels > * { z-index: 1 }
 
+/* The demonstration runs backward too, so it keeps its stamps but not its running commentary. */
+.demo .place:not(.taut) .caption { display: none }
+.demo .picture { --strip: 0px }
+
 /*
  * A question leaves the strip clear too, so that the cord stays still when it's answered. But it
- * first takes the height that any tangle `--needs` for three-pixel gaps.
+ * first takes the height that any tangle `--needs` for three-pixel gaps. That's just over half a
+ * pixel for each of the picture's units, of which the largest close-up has 657.
  */
 .picture {
   --rim: 0.25rem;
@@ -41,11 +51,17 @@
 
 /*
  * A close-up that takes any of the strip leaves its name a gutter down the side instead. The whole
- * table needs none, since no tangle gets as far as the plug or the earbuds.
+ * table needs none, since no tangle gets as far as the plug or the earbuds. The factor of 1000
+ * only stands in for an "if": taking even a sliver of the strip gives the whole gutter.
  */
-.candidate.close-up .picture { --gutter: min(1000 * (var(--strip) - var(--drop)), var(--name-room)) }
+.candidates .close-up .picture { --gutter: min(1000 * (var(--strip) - var(--drop)), var(--name-room)) }
 
-/* A font over 16 pixels takes room from the mat, so it lowers these limits, or it would shrink the labels. */
+/*
+ * A place that's under 26 by 18 rem has smaller labels. But a font over 16 pixels takes room from
+ * the mat, and that mustn't shrink the labels. So each extra pixel of font lowers the limits of 416
+ * and 288 pixels by more than it takes from a place. That's a little over 1 pixel of width, for the
+ * padding, and some tens of pixels of height at most. The 2 and the 100 are just safely above those.
+ */
 @container (width < min(26rem, 416px - 2 * (1rem - 16px))) or (height < min(18rem, 288px - 100 * (1rem - 16px))) {
   .labels, .picture { --strip: 2rem; font-size: 1rem }
   .picture { --name-room: 2.1rem }
@@ -63,10 +79,10 @@
  * the edge, and takes its button's color so as not to merge with the line between the two places.
  */
 @container (width < 19rem) {
-  .candidate .picture { --rim: 0px; --name-room: 1.1rem }
-  .candidate .labels { padding-inline: 0 }
+  .candidates .picture { --rim: 0px; --name-room: 1.1rem }
+  .candidates .labels { padding-inline: 0 }
 
-  .candidate .name {
+  .candidates .name {
     width: 1.1rem;
     padding-inline: 0;
     border-radius: 0 0.4rem 0.4rem 0;
@@ -76,7 +92,10 @@
   }
 }
 
-/* In a tall space the cord hangs from its earbuds, so that it can be drawn larger. */
+/*
+ * In a tall space the cord hangs from its earbuds, so that it can be drawn larger. The height that it
+ * `--needs` is then for the table's 1000 units of length, or the largest close-up's 785.
+ */
 @container (orientation: portrait) {
   .picture {
     --needs: 501px;

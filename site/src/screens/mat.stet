@@ -14,13 +14,14 @@ const small_for_two = "(height < 34rem), (width < 46rem), (width < 68rem) and (h
   + "(orientation: portrait) and (height < 55rem)"
 
 // `undone` is none while the question is open, and then nothing on the mat hints at the answer.
-// `lifted` is how many frames were undone before the answer.
+// `lifted` is how many frames were undone before the answer. The first screen's picture `is_demo`,
+// so it keeps the cord's ends in view, and has no caption but the stamp.
 pub view Mat(
   puzzle: Puzzle,
   undone: Int? = none,
   lifted: Int = 0,
   shows_twin: Bool = false,
-  keeps_ends_in_view: Bool = false,
+  is_demo: Bool = false,
 ) {
   var is_small_for_one = Window.matches_media(small_for_one)
   var is_small_for_two = Window.matches_media(small_for_two)
@@ -33,7 +34,7 @@ pub view Mat(
     }
   }
 
-  <div class="mat">
+  <div class="mat" class.demo={is_demo} class.candidates={puzzle.is_pair and undone is none}>
     if puzzle.is_pair or shows_twin {
       ring = if undone is some(frames) { puzzle.twins.switched_spot(frames) } else { none }
       (first, second) = if puzzle.is_pair { ("A", "B") } else { ("Your cord", "Its twin") }
@@ -60,7 +61,7 @@ pub view Mat(
         undone={undone}
         lifted={lifted}
         ring={none}
-        is_close_up={@is_small_for_one and not keeps_ends_in_view}
+        is_close_up={@is_small_for_one and not is_demo}
       />
     }
   </div>
@@ -80,7 +81,6 @@ view Place(cord: Cord, name: Str, undone: Int?, lifted: Int, ring: Point?, is_cl
   <div
     class="place"
     class.close-up={is_close_up}
-    class.candidate={name != "" and undone is none}
     class.pulled={undone is not none}
     class.taut={@shown.ending is not none}
     class.knotted={@shown.ending is some(:knot)}

@@ -43,11 +43,6 @@
   .pair .lift { justify-self: center }
 }
 
-/* It needs almost all of a small phone's width, to have room for its names. */
-@media (width < 40rem) and (orientation: landscape) {
-  .pair > :global(.mat) { margin-inline: -0.375rem }
-}
-
 /* In the shortest windows, round.css gives this panel less height than a reveal's, and says so by a name. */
 @container packed-upright (width > 0) {
   .pair .question { grid-template-rows: auto minmax(0, 4.25rem); gap: 0.25rem 0.5rem }

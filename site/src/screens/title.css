@@ -6,10 +6,6 @@
   gap: 2rem 3rem;
 }
 
-/* The demonstration runs backward too, so it keeps its stamps but not its running commentary. */
-.title :global(.place:not(.taut) .caption) { display: none }
-.title :global(.place .picture) { --strip: 0px }
-
 .pitch { display: grid; align-content: center; gap: 1.1rem; color: var(--faint) }
 h1 { color: var(--cord); font-size: clamp(2.2rem, 6vw, 4.6rem); line-height: 1 }
 .knot { color: var(--knot) }
