@@ -13,6 +13,21 @@ const small_for_one = "(height < 34rem), (width < 22rem), (width < 46rem) and (h
 const small_for_two = "(height < 34rem), (width < 46rem), (width < 68rem) and (height < 45rem), "
   + "(orientation: portrait) and (height < 55rem)"
 
+// What a cord is on the mat as. Only one that lies beside another needs a title.
+table Role | title: Str? | is_twin: Bool {
+  lone     | none        | false
+  cord_a   | "A"         | false
+  cord_b   | "B"         | true
+  own      | "Your cord" | false
+  twin     | "Its twin"  | true
+}
+
+table roles_on_mat(is_pair: Bool, shows_twin: Bool) -> List<Role> {
+  true  | _     => [:cord_a, :cord_b]
+  false | true  => [:own, :twin]
+  false | false => [:lone]
+}
+
 // `undone` is none while the question is open, and then nothing on the mat hints at the answer.
 // `lifted` is how many frames were undone before the answer. The first screen's picture `is_demo`,
 // so it keeps the cord's ends in view, and has no caption but the stamp.
@@ -35,33 +50,21 @@ pub view Mat(
   }
 
   <div class="mat" class.demo={is_demo} class.candidates={puzzle.is_pair and undone is none}>
-    if puzzle.is_pair or shows_twin {
-      ring = if undone is some(frames) { puzzle.twins.switched_spot(frames) } else { none }
-      (first, second) = if puzzle.is_pair { ("A", "B") } else { ("Your cord", "Its twin") }
-      <Place
-        cord={puzzle.cord()}
-        name={first}
-        undone={undone}
-        lifted={lifted}
-        ring={ring}
-        is_close_up={@is_small_for_two}
-      />
-      <Place
-        cord={puzzle.twin()}
-        name={second}
-        undone={undone}
-        lifted={lifted}
-        ring={ring}
-        is_close_up={@is_small_for_two}
-      />
+    has_two = puzzle.is_pair or shows_twin
+    ring = if has_two and undone is some(frames) {
+      puzzle.twins.switched_spot(frames)
     } else {
+      none
+    }
+    is_close_up = if has_two { @is_small_for_two } else { @is_small_for_one and not is_demo }
+    for role in roles_on_mat(puzzle.is_pair, shows_twin) key role.name {
       <Place
-        cord={puzzle.cord()}
-        name=""
+        cord={if role.is_twin { puzzle.twin() } else { puzzle.cord() }}
+        role={role}
         undone={undone}
         lifted={lifted}
-        ring={none}
-        is_close_up={@is_small_for_one and not is_demo}
+        ring={ring}
+        is_close_up={is_close_up}
       />
     }
   </div>
@@ -73,7 +76,7 @@ pub fn frames_to_pull(puzzle: Puzzle, shows_twin: Bool = false) -> Int {
   if puzzle.is_pair or shows_twin { max(own, puzzle.twin().last_frame()) } else { own }
 }
 
-view Place(cord: Cord, name: Str, undone: Int?, lifted: Int, ring: Point?, is_close_up: Bool) {
+view Place(cord: Cord, role: Role, undone: Int?, lifted: Int, ring: Point?, is_close_up: Bool) {
   live shown = scene(cord, undone else lifted, lifted: lifted)
   live lifted_so_far = min(undone else lifted, lifted)
   live first_shot = if is_close_up { close_up_after(cord, @lifted_so_far) } else { whole_table }
@@ -86,13 +89,13 @@ view Place(cord: Cord, name: Str, undone: Int?, lifted: Int, ring: Point?, is_cl
     class.knotted={@shown.ending is some(:knot)}
   >
     <div class="labels">
-      if name != "" { <b class="name">{name}</b> }
+      if role.title is some(title) { <b class="name">{title}</b> }
       if undone is some(frames) { <p class="caption">{caption(cord, frames)}</p> }
     </div>
     <div class="picture">
       <Earphones
         scene={@shown}
-        label={if name == "" { "An earphone cord" } else { "Earphones: {name}" }}
+        label={if role.title is some(title) { "Earphones: {title}" } else { "An earphone cord" }}
         ring={ring}
         first_shot={@first_shot}
       />
