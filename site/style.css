@@ -40,8 +40,6 @@ button.primary { background: var(--gold); color: var(--table); font-weight: 800 
 /* Stet's own notices are outside `main`, and their buttons have dark words. */
 :where(main) button:not(.primary, .choice, .plain, .link) { border-color: transparent; background: var(--raised) }
 
-.waiting { place-self: center; color: var(--faint) }
-
 @media (height < 32rem) and (orientation: landscape) {
   main { padding-block: 0.4rem }
 }

@@ -6,6 +6,7 @@ import ../session
 import ./question { Question }
 import ./reveal { Reveal }
 import ./summary { Summary }
+import ./waiting { Waiting }
 
 pub view Play(game: Game) {
   <header>
@@ -14,7 +15,7 @@ pub view Play(game: Game) {
     <p class="score"><b>{game.score(session.verdicts_seen).with_commas()}</b>" points"</p>
   </header>
   match game.phase() {
-    :dealing => <p class="waiting" role="status">"Rummaging in a pocket…"</p>
+    :dealing => <Waiting/>
     :asking => {
       <Question
         key={game.round}

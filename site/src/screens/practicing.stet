@@ -3,8 +3,9 @@ import ../game/practice { Practice }
 import ../game/words
 import ../memory
 import ../practice_session
-import ./question { Question }
+import ./question { Lifting, Question }
 import ./reveal { Reveal }
+import ./waiting { Waiting }
 
 pub view Practicing(practice: Practice) {
   <header>
@@ -12,13 +13,12 @@ pub view Practicing(practice: Practice) {
     <button class="stop" on.click={practice_session.stop()}>"Stop practicing"</button>
   </header>
   match (practice.puzzle, practice.call) {
-    (none, _) => <p class="waiting" role="status">"Rummaging in a pocket…"</p>
+    (none, _) => <Waiting/>
     (some(puzzle), none) => {
       <Question
         puzzle={puzzle.value}
         seconds={none}
-        lifted={practice.lifted else 0}
-        can_lift={practice.can_lift()}
+        lifting={Lifting { frames: practice.lifted else 0, can_go_on: practice.can_lift() }}
         on.answer={practice_session.answer(value.0)}
         on.lift={practice_session.lift()}
       />

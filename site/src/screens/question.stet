@@ -6,13 +6,15 @@ import ./frames { Stopwatch }
 import ./mat { Mat }
 import ./readiness { readiness }
 
-// `seconds` is none if there's no clock. `on.answer` sends the call, and the whole seconds left.
-// `lifted` is how many frames have been lifted, or none if there's no lifting.
+// How many frames have been lifted so far, and whether there's a loop left to lift.
+pub data Lifting { frames: Int, can_go_on: Bool }
+
+// Only a question with `seconds` has a clock, and only one with `lifting` has a button for that.
+// `on.answer` sends the call, and the whole seconds left.
 pub view Question(
   puzzle: Puzzle,
   seconds: Int?,
-  lifted: Int? = none,
-  can_lift: Bool = false,
+  lifting: Lifting? = none,
   on.answer: (Call, u8),
   on.lift,
 ) {
@@ -46,8 +48,8 @@ pub view Question(
     tabindex="-1"
     autofocus
   >
-    <Mat puzzle={puzzle} lifted={lifted else 0}/>
-    <div class="panel question" class.liftable={lifted is not none}>
+    <Mat puzzle={puzzle} lifted={lifting?.frames else 0}/>
+    <div class="panel question" class.liftable={lifting is not none}>
       <div class="prompt">
         <h2>
           if puzzle.is_pair {
@@ -57,12 +59,12 @@ pub view Question(
           }
         </h2>
         if seconds is some(allowed) { <Clock left={@seconds_left} allowed={allowed}/> }
-        if lifted is not none {
+        if lifting is some(so_far) {
           <button
             class="lift"
             aria-label="Lift a loop"
             aria-keyshortcuts="l"
-            disabled={not can_lift}
+            disabled={not so_far.can_go_on}
             on.click={lift()}
           >
             "Lift a loop"

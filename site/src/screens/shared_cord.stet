@@ -6,6 +6,7 @@ import ../memory
 import ../session
 import ./question { Question }
 import ./reveal { Reveal }
+import ./waiting { Waiting }
 
 pub view SharedCord(number: GameNumber, round: Round) {
   var puzzle: Puzzle? = none
@@ -24,7 +25,7 @@ pub view SharedCord(number: GameNumber, round: Round) {
 
   <header><h1>"Game {number} · round {round + 1}"</h1></header>
   match (@puzzle, @call) {
-    (none, _) => <p class="waiting" role="status">"Rummaging in a pocket…"</p>
+    (none, _) => <Waiting/>
     (some(puzzle), none) => <Question puzzle={puzzle} seconds={none} on.answer={answer(value.0)}/>
     (some(puzzle), some(call)) => {
       <Reveal

@@ -1,0 +1,1 @@
+.waiting { place-self: center; color: var(--faint) }
