@@ -29,9 +29,8 @@ pub view Play(game: Game) {
         key={game.round}
         puzzle={game.puzzles[game.round].value}
         call={game.answers[game.round].call}
-        points={game.answers[game.round].points}
+        occasion={:game(game.answers[game.round].points, is_last: game.round + 1 == round_count)}
         is_unsaved={memory.is_record_unsaved}
-        exit={if game.round + 1 < round_count { "Next cord" } else { "See how you did" }}
         on.verdict={session.see_verdict()}
         on.exit={session.advance()}
       />

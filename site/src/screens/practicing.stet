@@ -27,10 +27,8 @@ pub view Practicing(practice: Practice) {
       <Reveal
         puzzle={puzzle.value}
         call={call}
-        news={practice_session.news}
+        occasion={:practice(practice_session.news, lifted: practice.lifted else 0)}
         is_unsaved={memory.are_levels_unsaved}
-        lifted={practice.lifted else 0}
-        exit="Next cord"
         on.verdict={practice_session.see_verdict()}
         on.exit={practice_session.advance()}
       />

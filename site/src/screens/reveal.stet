@@ -8,25 +8,37 @@ import ./mat { Mat, frames_to_pull }
 import ./readiness { readiness }
 import ./share { Share }
 
-// `exit` labels the button that leaves. `on.verdict` is sent when the result is first shown. In a
-// review the player knows it already, so it isn't held back. `points` and `news` go beside it, and
-// so does a warning if the answer `is_unsaved`. The first pull goes on from `lifted`. If the cord
-// can be shared, `source` is its game and round.
+// Why a cord is being pulled. A review is of a cord that's picked in the results. The player knows
+// its verdict already, so that isn't held back, and only such a cord can be shared.
+pub type Occasion =
+  | game(points: Int, is_last: Bool)
+  | practice(news: Text, lifted: Int)
+  | link
+  | review(points: Int, number: GameNumber, round: Round)
+
+table exit_label(occasion: Occasion) -> Str {
+  :game(_, false)  => "Next cord"
+  :game(_, true)   => "See how you did"
+  :practice(_, _)  => "Next cord"
+  :link            => "Back to the start"
+  :review(_, _, _) => "Close"
+}
+
+// `on.verdict` is sent when the result is first shown. It comes with a warning if the answer
+// `is_unsaved`.
 pub view Reveal(
   puzzle: Puzzle,
   call: Call,
-  exit: Str,
-  points: Int = 0,
-  news: Str = "",
+  occasion: Occasion,
   is_unsaved: Bool = false,
-  lifted: Int = 0,
-  is_review: Bool = false,
-  source: (GameNumber, Round)? = none,
   on.verdict,
   on.exit,
 ) {
-  var undone = lifted
-  var has_verdict = is_review
+  // The first pull goes on from where any lifting got to.
+  live lifted = if occasion is :practice(_, frames) { frames } else { 0 }
+  live is_review = occasion is :review(_, _, _)
+  var undone = @lifted
+  var has_verdict = @is_review
   var shows_twin = false
   var has_used_slider = false
   live controls = readiness()
@@ -61,19 +73,24 @@ pub view Reveal(
   }
 
   task begin {
-    if prefers_stillness() { stop_at(@total) } else { pull(from: lifted) }
+    if prefers_stillness() { stop_at(@total) } else { pull(from: @lifted) }
   }
 
   <section class="round revealing" aria-label="Reveal">
-    <Mat puzzle={puzzle} undone={@undone} lifted={lifted} shows_twin={@shows_twin}/>
-    <div class="panel reveal" class.shareable={source is not none}>
+    <Mat puzzle={puzzle} undone={@undone} lifted={@lifted} shows_twin={@shows_twin}/>
+    <div class="panel reveal" class.shareable={@is_review}>
       <div class="words" role="status">
         if @has_verdict {
           <h2 class={if is_right(puzzle, call) { "right" } else { "wrong" }}>
             {words.verdict(puzzle, call)}
           </h2>
-          if points > 0 { <b class="points">"+{points}"</b> }
-          if news != "" { <b class="news">{news}</b> }
+          match occasion {
+            :game(points, _) | :review(points, _, _) => {
+              if points > 0 { <b class="points">"+{points}"</b> }
+            }
+            :practice(news, _) => if news != "" { <b class="news">{news}</b> }
+            :link => {}
+          }
           <p>{words.explanation(puzzle, call)}</p>
           if is_unsaved { <p class="unsaved">{words.unsaved}</p> }
         } else {
@@ -112,11 +129,11 @@ pub view Reveal(
           </button>
         }
       </div>
-      if source is some((number, round)) {
+      if occasion is :review(_, number, round) {
         <Share number={number} round={round} is_ready={@controls.is_ready}/>
       }
       if @has_verdict {
-        <Exit label={exit} takes_focus={not @has_used_slider} on.exit={on.exit()}/>
+        <Exit label={exit_label(occasion)} takes_focus={not @has_used_slider} on.exit={on.exit()}/>
       }
     </div>
   </section>

@@ -31,8 +31,8 @@ pub view SharedCord(number: GameNumber, round: Round) {
       <Reveal
         puzzle={puzzle}
         call={call}
+        occasion={:link}
         is_unsaved={memory.is_record_unsaved}
-        exit="Back to the start"
         on.exit={links.leave_linked_game()}
       />
     }

@@ -71,10 +71,7 @@ pub view Summary(game: Game) {
         <Reveal
           puzzle={game.puzzles[round].value}
           call={game.answers[round].call}
-          points={game.answers[round].points}
-          exit="Close"
-          is_review={true}
-          source={(game.number, round)}
+          occasion={:review(game.answers[round].points, game.number, round)}
           on.exit={@reviewed = none}
         />
       </dialog.Dialog>
