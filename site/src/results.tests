@@ -148,7 +148,7 @@ test "a challenge link deals a friend the same cords, and is left behind afterwa
   _ = play_through(tab, wrong: [])
   tab.click("Challenge a friend")
   (_, some(query)) = (tab.copied() else "").cut('?') else panic("no link was copied")
-  expect text_of(tab, ".notice").ends_with(query)
+  expect text_of(tab, ".notice") == "Copied. This link deals the same cords: {tab.copied() else ""}"
 
   friend = open_tab("/?{query}", browser: "friend")
   expect text_of(friend, ".note").starts_with("This is game") and friend.count(css(".best")) == 0

@@ -70,6 +70,15 @@ pub fn level_line(standing: Standing) -> Text {
   "Level {standing.level}{if standing.is_mastered { " · mastered" } else { "" }}"
 }
 
+// What's said before a link that's being shared.
+pub fn before_link(was_copied: Bool, dealt: Str) -> Text {
+  if was_copied {
+    "Copied. This link deals {dealt}: "
+  } else {
+    "Send this link, which deals {dealt}: "
+  }
+}
+
 // This says what the cord had, and never what fooled the player, since that can't be known.
 pub fn explanation(puzzle: Puzzle, call: Call) -> Text {
   kind = puzzle.twins.disguise

@@ -1,27 +1,22 @@
 // The button that copies a link to one cord, and what it says. Both lie in the reveal's panel.
 import ../game/rounds { GameNumber, Round }
 import ../links
+import ./copier { copier }
 
 pub view Share(number: GameNumber, round: Round, is_ready: Bool) {
-  var link = ""
-  var was_copied: Bool? = none
+  live cord = copier("this cord")
 
-  action share() {
-    skip if running
-
-    @link = links.link_to_round(number, round)
-    @was_copied = await Clipboard.write(@link)
-  }
-
-  <button class="share" inert={not is_ready} on.click={share()}>"Share this cord"</button>
+  <button
+    class="share"
+    inert={not is_ready}
+    on.click={@cord.share(links.link_to_round(number, round))}
+  >
+    "Share this cord"
+  </button>
   <p class="notice" role="status">
-    if @was_copied is some(was_copied) {
-      if was_copied {
-        "Copied. This link deals this cord: "
-      } else {
-        "Send this link, which deals this cord: "
-      }
-      <span class="address">{@link}</span>
+    if @cord.notice is some(notice) {
+      {notice.preface}
+      <span class="address">{notice.link}</span>
     }
   </p>
 }

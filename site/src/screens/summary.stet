@@ -8,24 +8,14 @@ import ../memory
 import ../pictures/earphones { Earphones }
 import ../pictures/scene { scene }
 import ../session
+import ./copier { copier }
 import ./report { Report }
 import ./reveal { Reveal }
 
 pub view Summary(game: Game) {
   var reviewed: Int? = none
   var last_reviewed: Int? = none
-  var notice = ""
-
-  action share() {
-    skip if running
-
-    link = links.link_to(game.number)
-    @notice = if await Clipboard.write(link) {
-      "Copied. This link deals the same cords: {link}"
-    } else {
-      "Send this link, which deals the same cords: {link}"
-    }
-  }
+  live challenge = copier("the same cords")
 
   // A reveal may shrink the whole page's font to fit, which moves the results behind it.
   task return_to_tile {
@@ -46,10 +36,14 @@ pub view Summary(game: Game) {
       </div>
       <div class="row">
         <button class="primary" on.click={session.play_again(game.is_timed)}>"Play again"</button>
-        <button on.click={share()}>"Challenge a friend"</button>
+        <button on.click={@challenge.share(links.link_to(game.number))}>
+          "Challenge a friend"
+        </button>
         <button on.click={session.quit()}>"Back to the start"</button>
       </div>
-      <p class="notice" role="status">{@notice}</p>
+      <p class="notice" role="status">
+        if @challenge.notice is some(notice) { "{notice.preface}{notice.link}" }
+      </p>
     </div>
     <div class="cords">
       <h3>"Your cords"</h3>
