@@ -1,11 +1,11 @@
-// What the page says about a cord and an answer.
+// What the page says about a cord, an answer and a game.
 import ../knots/moves { Move }
 import ../tangles/cord { Cord }
 import ../tangles/loops { Loop }
 import ../tangles/motion { frames_per_motion }
-import ./game { Call, is_fooled, is_right }
+import ./game { Call, Game, is_fooled, is_right }
 import ./levels { Ladder, Level, Outcome, Standing, full_run }
-import ./rounds { Puzzle }
+import ./rounds { Puzzle, round_count }
 
 pub const unsaved = "Your changes couldn't be saved on this device."
 
@@ -68,6 +68,19 @@ pub fn progress(kind: Loop, ladder: Ladder) -> Text {
 
 pub fn level_line(standing: Standing) -> Text {
   "Level {standing.level}{if standing.is_mastered { " · mastered" } else { "" }}"
+}
+
+// What the results say of a game's score. `best` is the one that's kept, which may be this game's.
+pub fn best_line(game: Game, best: Int) -> Text {
+  score = game.score(round_count)
+  points = "{score.with_commas()} points"
+  if game.is_replay {
+    return "{points}. A replay doesn't count toward your record."
+  }
+
+  if not game.is_timed { return "{points}, with no clock." }
+  if score < best { return "{points}. Your best is {best.with_commas()}." }
+  if score == best and score > 0 { "{points}. That's your best yet!" } else { "{points}." }
 }
 
 // What's said before a link that's being shared.

@@ -23,18 +23,6 @@
 .missed { box-shadow: inset 0 0 0 2px var(--knot) }
 .missed span { color: #ffb5a3 }
 
-.review {
-  display: grid;
-  grid-template: minmax(0, 1fr) / minmax(0, 1fr);
-  width: min(72rem, 96vw);
-  max-width: none;
-  height: min(46rem, 94dvh);
-  max-height: none;
-  padding: clamp(0.6rem, 2vw, 1.25rem);
-  background: var(--table);
-  color: var(--cord);
-}
-
 @media (width < 56rem) {
   .summary { grid-template-columns: minmax(0, 1fr) }
   .tiles { grid-template-columns: repeat(3, minmax(0, 1fr)) }

@@ -1,8 +1,8 @@
 // The end of a game: the score, every cord to look at again, and the loops that fooled the player.
 import icons { Icon }
-import widgets/dialog
 import ../game/game { Answer, Game }
 import ../game/rounds { Puzzle, round_count }
+import ../game/words { best_line }
 import ../links
 import ../memory
 import ../pictures/earphones { Earphones }
@@ -10,23 +10,11 @@ import ../pictures/scene { scene }
 import ../session
 import ./copier { copier }
 import ./report { Report }
-import ./reveal { Reveal }
+import ./review { Review, tile_id }
 
 pub view Summary(game: Game) {
   var reviewed: Int? = none
-  var last_reviewed: Int? = none
   live challenge = copier("the same cords")
-
-  // A reveal may shrink the whole page's font to fit, which moves the results behind it.
-  task return_to_tile {
-    restart on @reviewed
-
-    if @reviewed is not none {
-      @last_reviewed = @reviewed
-    } else if @last_reviewed is some(round) {
-      Window.scroll_into_view("cord-{round}")
-    }
-  }
 
   <section class="summary" aria-label="Results" tabindex="-1" autofocus>
     <div class="result">
@@ -60,29 +48,8 @@ pub view Summary(game: Game) {
       </div>
     </div>
     <Report record={memory.record}/>
-    if @reviewed is some(round) {
-      <dialog.Dialog class="review" aria-label="Round {round + 1}" on.close={@reviewed = none}>
-        <Reveal
-          puzzle={game.puzzles[round].value}
-          call={game.answers[round].call}
-          occasion={:review(game.answers[round].points, game.number, round)}
-          on.exit={@reviewed = none}
-        />
-      </dialog.Dialog>
-    }
+    <Review game={game} picked={@reviewed} on.close={@reviewed = none}/>
   </section>
-}
-
-fn best_line(game: Game, best: Int) -> Text {
-  score = game.score(round_count)
-  points = "{score.with_commas()} points"
-  if game.is_replay {
-    return "{points}. A replay doesn't count toward your record."
-  }
-
-  if not game.is_timed { return "{points}, with no clock." }
-  if score < best { return "{points}. Your best is {best.with_commas()}." }
-  if score == best and score > 0 { "{points}. That's your best yet!" } else { "{points}." }
 }
 
 view Tile(round: Int, puzzle: Puzzle, answer: Answer, on.pick) {
@@ -90,7 +57,7 @@ view Tile(round: Int, puzzle: Puzzle, answer: Answer, on.pick) {
   live truth = if puzzle.is_pair { "Twins" } else if puzzle.is_knotted { "Knot" } else { "No knot" }
 
   <button
-    id="cord-{round}"
+    id={tile_id(round)}
     class="plain tile"
     class.missed={not @is_right}
     aria-label="Round {round + 1}: {@truth}, {if @is_right { "right" } else { "missed" }}"
