@@ -7,7 +7,7 @@ export const windows = [[320, 568], [375, 553], [390, 844], [554, 553], [568, 32
 // This runs in the page. It returns the first fault that it finds, or nothing.
 async function drag(stride) {
   // These are in the picture's units. A crossing's gaps end this far from its middle.
-  const crossingReach = 20;
+  const gapReach = 20;
   const ringReach = 34;
 
   function crossingsOf(line) {
@@ -44,7 +44,7 @@ async function drag(stride) {
   function faultIn(place, { isSettled }) {
     const line = place.querySelector(".whole");
     const toScreen = line.getScreenCTM();
-    const sights = crossingsOf(line).map((spot) => squareAround(spot, crossingReach, toScreen));
+    const sights = crossingsOf(line).map((spot) => squareAround(spot, gapReach, toScreen));
     for (const { cx, cy } of place.querySelectorAll(".ring")) {
       sights.push(squareAround([cx.baseVal.value, cy.baseVal.value], ringReach, toScreen));
     }

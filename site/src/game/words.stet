@@ -129,9 +129,9 @@ pub fn caption(cord: Cord, undone: Int) -> Text {
 }
 
 table deed(move: Move) -> Str {
-  :twist(_)    => "twisted a curl"
-  :untwist(_)  => "untwisted a curl"
-  :overlap(_)  => "laid one strand on another"
-  :separate(_) => "drew two strands apart"
-  :slide(_)    => "slid past a crossing"
+  :add_curl(_)    => "twisted a curl"
+  :remove_curl(_) => "untwisted a curl"
+  :overlap(_)     => "laid one strand on another"
+  :separate(_)    => "drew two strands apart"
+  :slide(_)       => "slid past a crossing"
 }

@@ -4,9 +4,9 @@ import ./moves { Curl, Lap }
 test "a history keeps the moves that a cord can make, and refuses the rest" {
   var history = History(:plain)
   curl = Curl { at: 0, is_over: true }
-  expect not history.record(:untwist(curl))
-  expect history.record(:twist(curl))
-  expect history.moves == [:twist(curl)]
+  expect not history.record(:remove_curl(curl))
+  expect history.record(:add_curl(curl))
+  expect history.moves == [:add_curl(curl)]
   expect history.diagram() == Diagram.parse("Aa")
   expect not history.is_knotted() and History(:tied(:overhand, false)).is_knotted()
 }
@@ -18,7 +18,7 @@ test "moves never change a cord's determinant" (origin: Origin, picks: [(u8, u8,
     room = history.diagram().passes.size + 1
     (first, second) = (min(one % room, other % room), max(one % room, other % room) + 2)
     move: Move = if is_curl {
-      :twist(Curl { at: first, is_over })
+      :add_curl(Curl { at: first, is_over })
     } else {
       // Only a lap that stays within one strand is sure to lie flat on a table.
       :overlap(Lap { first: second - 2, second, is_first_over: is_over, is_same_way: false })

@@ -13,12 +13,12 @@ pub data Triangle { first: Int, second: Int, third: Int }
 
 // A curl or a lap gives its positions in the diagram that has it, so a move and its opposite hold
 // the same value.
-pub type Move = twist(Curl) | untwist(Curl) | overlap(Lap) | separate(Lap) | slide(Triangle)
+pub type Move = add_curl(Curl) | remove_curl(Curl) | overlap(Lap) | separate(Lap) | slide(Triangle)
 
 pub fn Move.opposite(self) -> Move {
   match self {
-    :twist(curl) => :untwist(curl)
-    :untwist(curl) => :twist(curl)
+    :add_curl(curl) => :remove_curl(curl)
+    :remove_curl(curl) => :add_curl(curl)
     :overlap(lap) => :separate(lap)
     :separate(lap) => :overlap(lap)
     :slide(triangle) => :slide(triangle)
@@ -28,20 +28,20 @@ pub fn Move.opposite(self) -> Move {
 // Returns none if a real cord couldn't make this move.
 pub fn apply(diagram: Diagram, move: Move) -> Diagram? {
   match move {
-    :twist(curl) => twist(diagram, curl)
-    :untwist(curl) => untwist(diagram, curl)
+    :add_curl(curl) => add_curl(diagram, curl)
+    :remove_curl(curl) => remove_curl(diagram, curl)
     :overlap(lap) => overlap(diagram, lap)
     :separate(lap) => separate(diagram, lap)
     :slide(triangle) => slide(diagram, triangle)
   }
 }
 
-fn twist(diagram: Diagram, curl: Curl) -> Diagram? {
+fn add_curl(diagram: Diagram, curl: Curl) -> Diagram? {
   if not (0 <= curl.at <= diagram.passes.size) { return none }
   diagram.with_crossing(curl.at, curl.at + 1, curl.is_over)
 }
 
-fn untwist(diagram: Diagram, curl: Curl) -> Diagram? {
+fn remove_curl(diagram: Diagram, curl: Curl) -> Diagram? {
   if curl_at(diagram, curl.at) != curl { return none }
   diagram.without_crossing(curl.at)
 }

@@ -4,15 +4,15 @@ fn lap(first: Int, second: Int, is_same_way: Bool = false) -> Lap {
   Lap { first, second, is_first_over: true, is_same_way }
 }
 
-test "a twist adds a curl" {
-  expect apply(cord(""), :twist(Curl { at: 0, is_over: true })) == cord("Aa")
-  expect apply(cord("AbCaBc"), :twist(Curl { at: 2, is_over: false })) == cord("AbxXCaBc")
-  expect apply(cord("Aa"), :twist(Curl { at: 3, is_over: true })) is none
+test "a curl can be added anywhere along the cord" {
+  expect apply(cord(""), :add_curl(Curl { at: 0, is_over: true })) == cord("Aa")
+  expect apply(cord("AbCaBc"), :add_curl(Curl { at: 2, is_over: false })) == cord("AbxXCaBc")
+  expect apply(cord("Aa"), :add_curl(Curl { at: 3, is_over: true })) is none
 }
 
-test "only a curl can be untwisted" {
-  expect apply(cord("AxXa"), :untwist(Curl { at: 1, is_over: false })) == cord("Aa")
-  expect apply(cord("AxXa"), :untwist(Curl { at: 0, is_over: true })) is none
+test "only a curl can be removed" {
+  expect apply(cord("AxXa"), :remove_curl(Curl { at: 1, is_over: false })) == cord("Aa")
+  expect apply(cord("AxXa"), :remove_curl(Curl { at: 0, is_over: true })) is none
 }
 
 test "an overlap lays one strand across another and back" {

@@ -10,14 +10,14 @@ import ./scene { Scene }
 const pull_distance = 80.0
 
 // A crossing's gaps, and the ring's line, end this far from its middle.
-const crossing_reach = 20.0
+const gap_reach = 20.0
 const ring_reach = 34.0
 
 // Whatever is outside the shot may be cut off or under a caption, so it keeps every crossing and
 // the ring inside.
 fn shot_of(scene: Scene, ring: Point?, first_shot: View) -> View {
   var shot = first_shot.toward(wide_view(pull_distance), scene.progress)
-  for met in crossings(scene.beads) { shot = shot.holding(met.spot, crossing_reach) }
+  for met in crossings(scene.beads) { shot = shot.holding(met.spot, gap_reach) }
   if ring is some(spot) { shot.holding(spot, ring_reach) } else { shot }
 }
 

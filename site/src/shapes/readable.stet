@@ -25,7 +25,7 @@ const least_bend_cosine = 0.7  // About 45 degrees at one bead.
 const table_margin = 14.0
 
 // Two strands can't help being close for this many beads each side of their crossing.
-const crossing_reach = 3.0
+const beads_near_crossing = 3.0
 
 // What README.md promises of a shape. It has its own numbers, so that the check below can't be
 // loosened without breaking the promise.
@@ -117,5 +117,5 @@ fn keeps_clear(beads: [Point], found: [Crossing]) -> Bool {
 }
 
 fn is_at(met: Crossing, first: Int, second: Int) -> Bool {
-  max((met.first - F64(first)).abs(), (met.second - F64(second)).abs()) <= crossing_reach
+  max((met.first - F64(first)).abs(), (met.second - F64(second)).abs()) <= beads_near_crossing
 }

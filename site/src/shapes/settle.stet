@@ -15,8 +15,8 @@ const momentum = 0.93
 
 const strand_reach = 78.0
 const strand_push = 0.007
-const crossing_reach = 92.0
-const crossing_push = 0.012
+const crowding_distance = 92.0
+const crowding_push = 0.012
 const wall_margin = 50.0
 const wall_push = 0.02
 
@@ -88,8 +88,8 @@ fn crowding_forces(found: [Crossing], bead_count: Int) -> List<Point> {
   for one in found {
     for other in found {
       distance = one.spot.distance(other.spot)
-      if distance == 0.0 or distance >= crossing_reach { continue }
-      push = one.spot.minus(other.spot).times(crossing_push * (crossing_reach / distance - 1.0))
+      if distance == 0.0 or distance >= crowding_distance { continue }
+      push = one.spot.minus(other.spot).times(crowding_push * (crowding_distance / distance - 1.0))
       for along in [one.first, one.second] {
         link = along.floor().to_int_clamped(0, bead_count - 2)
         forces[link] = forces[link].plus(push)

@@ -6,10 +6,10 @@ import ./motion { watch }
 test "each still has the diagram that its shape shows" {
   curled = curl_of(160.0)
   straight = restrung(cord_through([]), curled.size)
-  curling = watch(Diagram.plain(), straight, curled, Grip {}) else panic("it's a twist")
-  cord = Cord.begun(:plain, curling) else panic("a plain cord can be twisted")
-  uncurling = watch(cord.diagram(), curled, straight, Grip {}) else panic("it's an untwist")
-  both = cord.after(uncurling) else panic("a curl can be untwisted")
+  curling = watch(Diagram.plain(), straight, curled, Grip {}) else panic("it adds a curl")
+  cord = Cord.begun(:plain, curling) else panic("a plain cord can be curled")
+  uncurling = watch(cord.diagram(), curled, straight, Grip {}) else panic("it removes a curl")
+  both = cord.after(uncurling) else panic("a curl can be removed")
 
   expect both.last_frame() == 2 * frames_per_motion
   expect [0, frames_per_motion, both.last_frame()].map(n => both.still(n).moves_made) == [0, 1, 2]

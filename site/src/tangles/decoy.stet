@@ -49,7 +49,7 @@ fn find_pull(diagram: Diagram, beads: [Point], edit rng: Rng) -> Motion? {
 // A motion that makes no new crossings on its way, as a cord that's being pulled wouldn't.
 fn simplifying(diagram: Diagram, from: [Point], to: [Point], grip: Grip) -> Motion? {
   motion = try watch(diagram, from.list(), to.list(), grip)
-  if motion.moves.any(timed => timed.move is :twist(_) | :overlap(_)) { none } else { motion }
+  if motion.moves.any(timed => timed.move is :add_curl(_) | :overlap(_)) { none } else { motion }
 }
 
 // A Bézier curve from one bead to another, which leaves and arrives the way that the cord does.

@@ -61,14 +61,14 @@ pub fn gesture(kind: Loop, beads: [Point], previous: Grip?, edit rng: Rng) -> Ge
 // A loop can turn into something else as it settles. The player's record goes by its kind, so it's
 // kept only if it was made by the moves that make that kind.
 pub fn is_made_by(kind: Loop, moves: [Move]) -> Bool {
-  if moves.any(move => move is :untwist(_) | :separate(_)) { return false }
-  twists = moves.count(move => move is :twist(_))
+  if moves.any(move => move is :remove_curl(_) | :separate(_)) { return false }
+  curls = moves.count(move => move is :add_curl(_))
   overlaps = moves.count(move => move is :overlap(_))
   match kind {
-    :curl | :twist => twists == 1 and overlaps == 0
-    :fold => twists == 0 and overlaps >= 1
-    :coil => twists == 1 and overlaps >= 1
-    :slip => twists == 0 and overlaps >= 2
+    :curl | :twist => curls == 1 and overlaps == 0
+    :fold => curls == 0 and overlaps >= 1
+    :coil => curls == 1 and overlaps >= 1
+    :slip => curls == 0 and overlaps >= 2
   }
 }
 

@@ -5,12 +5,12 @@ test "a loop is counted as the kind whose moves made it" {
   lap = Lap { first: 0, second: 2, is_first_over: true, is_same_way: false }
   (moves, kinds) = each<(List<Move>, List<Loop>)>(
     ([], []),
-    ([:twist(curl)], [:curl, :twist]),
-    ([:twist(curl), :twist(curl)], []),
+    ([:add_curl(curl)], [:curl, :twist]),
+    ([:add_curl(curl), :add_curl(curl)], []),
     ([:overlap(lap)], [:fold]),
     ([:overlap(lap), :overlap(lap)], [:fold, :slip]),
-    ([:twist(curl), :overlap(lap)], [:coil]),
-    ([:twist(curl), :untwist(curl)], []),
+    ([:add_curl(curl), :overlap(lap)], [:coil]),
+    ([:add_curl(curl), :remove_curl(curl)], []),
     ([:overlap(lap), :separate(lap)], []),
   )
   expect Loop.all.filter(kind => is_made_by(kind, moves)) == kinds

@@ -133,7 +133,7 @@ fn Watcher.explain(edit self, before: Look, after: Look, frame: Int, halvings: I
   move = @guess(before.seen, after.seen) else return false
   next = apply(@diagram, move) else return false
   if next.outline() != after.seen.outline { return false }
-  if move is :twist(_) | :overlap(_) { @strands_met += 1 }
+  if move is :add_curl(_) | :overlap(_) { @strands_met += 1 }
   @diagram = next
   @motion.moves.push(TimedMove { frame, move })
   true
@@ -152,8 +152,8 @@ fn has_only_drifted(before: Silhouette, after: Silhouette) -> Bool {
 fn Watcher.guess(self, before: Silhouette, after: Silhouette) -> Move? {
   goes_over = @motion.grip.goes_over[@strands_met % @motion.grip.goes_over.size]
   match after.outline.size - before.outline.size {
-    2 => :twist(Curl { at: try smallest_curl(after), is_over: goes_over })
-    -2 => :untwist(try curl_at(@diagram, try smallest_curl(before)))
+    2 => :add_curl(Curl { at: try smallest_curl(after), is_over: goes_over })
+    -2 => :remove_curl(try curl_at(@diagram, try smallest_curl(before)))
     4 => :overlap(new_lap(after, try smallest_lap(after), @motion.grip, goes_over))
     -4 => :separate(try lap_at(@diagram, try smallest_lap(before)))
     0 => :slide(try changed_triangle(before, after))

@@ -15,11 +15,11 @@ fn sagging(depth: F64) -> List<Point> {
   corners.map(((x, y)) => point(x, y))
 }
 
-test "a curl that grows is a twist, and one that shrinks is an untwist" {
+test "a curl that grows is added, and one that shrinks is removed" {
   straight = restrung(cord_through([]), 60)
   curl = Curl { at: 0, is_over: true }
-  expect moves_between("", straight, curl_of(160.0)) == some([:twist(curl)])
-  expect moves_between("Aa", curl_of(160.0), straight) == some([:untwist(curl)])
+  expect moves_between("", straight, curl_of(160.0)) == some([:add_curl(curl)])
+  expect moves_between("Aa", curl_of(160.0), straight) == some([:remove_curl(curl)])
 }
 
 test "a strand that's pushed across another goes over or under, as it's told" {

@@ -3,8 +3,8 @@ import ../diagram { Diagram }
 import ../moves { Curl, apply }
 import ./coloring { fits_at, shows_knot, with_stretch, without_stretch }
 
-pub proof fn twist_keeps(before: Diagram, curl: Curl, after: Diagram, colors: [Int]) {
-  require apply(before, :twist(curl)) == after and shows_knot(before, colors)
+pub proof fn add_curl_keeps(before: Diagram, curl: Curl, after: Diagram, colors: [Int]) {
+  require apply(before, :add_curl(curl)) == after and shows_knot(before, colors)
   claim shows_knot(after, with_stretch(colors, curl.at, colors[curl.at]))
 
   next = with_stretch(colors, curl.at, colors[curl.at])
@@ -13,8 +13,8 @@ pub proof fn twist_keeps(before: Diagram, curl: Curl, after: Diagram, colors: [I
   }
 }
 
-pub proof fn untwist_keeps(before: Diagram, curl: Curl, after: Diagram, colors: [Int]) {
-  require apply(before, :untwist(curl)) == after and shows_knot(before, colors)
+pub proof fn remove_curl_keeps(before: Diagram, curl: Curl, after: Diagram, colors: [Int]) {
+  require apply(before, :remove_curl(curl)) == after and shows_knot(before, colors)
   claim shows_knot(after, without_stretch(colors, curl.at))
 
   next = without_stretch(colors, curl.at)

@@ -4,7 +4,7 @@ import ../history { History }
 import ../known { Knot }
 import ../moves { Move, apply }
 import ./coloring { shows_knot, with_stretch, without_stretch }
-import ./curls { twist_keeps, untwist_keeps }
+import ./curls { add_curl_keeps, remove_curl_keeps }
 import ./laps { overlap_keeps, overlapped, separate_keeps, separated }
 import ./slides { slid, slide_keeps, slide_swaps_sides }
 
@@ -45,8 +45,8 @@ spec fn colors_of(knot: Knot, is_mirrored: Bool) -> [Int] {
 // The colors after a move. Only the short stretches within the move are new.
 spec fn carried(diagram: Diagram, move: Move, colors: [Int]) -> [Int] {
   match move {
-    :twist(curl) => with_stretch(colors, curl.at, colors[curl.at])
-    :untwist(curl) => without_stretch(colors, curl.at)
+    :add_curl(curl) => with_stretch(colors, curl.at, colors[curl.at])
+    :remove_curl(curl) => without_stretch(colors, curl.at)
     :overlap(lap) => overlapped(lap, colors)
     :separate(lap) => separated(lap, colors)
     :slide(triangle) => slid(diagram, triangle, colors)
@@ -58,8 +58,8 @@ proof fn move_keeps(before: Diagram, move: Move, after: Diagram, colors: [Int]) 
   claim shows_knot(after, carried(before, move, colors))
 
   match move {
-    :twist(curl) => twist_keeps(before, curl, after, colors)
-    :untwist(curl) => untwist_keeps(before, curl, after, colors)
+    :add_curl(curl) => add_curl_keeps(before, curl, after, colors)
+    :remove_curl(curl) => remove_curl_keeps(before, curl, after, colors)
     :overlap(lap) => overlap_keeps(before, lap, after, colors)
     :separate(lap) => separate_keeps(before, lap, after, colors)
     :slide(triangle) => {
