@@ -1,13 +1,13 @@
 // The practice that's going on.
-import worker
 import ./chance { Chance }
+import ./dealer
+import ./frames { Stopwatch, frames_in, prefers_stillness }
 import ./game/drills { deal_drill }
 import ./game/game { Call }
 import ./game/levels { Ladder }
 import ./game/practice { Practice }
 import ./game/words
 import ./memory
-import ./screens/frames { Stopwatch, frames_in, prefers_stillness }
 import ./tangles/loops { Loop }
 import ./tangles/motion { frames_per_motion }
 
@@ -72,7 +72,6 @@ action deal_next() {
 
   (kind, level) = @current.map(it => (it.kind, it.ladder.level)) else return
   (seed, coin) = (Chance.seed(), Chance.coin())
-  dealt = await worker.run(() => deal_drill(kind, level, seed, coin))
-  puzzle = dealt else deal_drill(kind, level, seed, coin)
+  puzzle = await dealer.in_worker(() => deal_drill(kind, level, seed, coin))
   if edit @current is some(practice) { practice.add_puzzle(puzzle) }
 }

@@ -1,5 +1,5 @@
 // The game that's being played.
-import worker
+import ./dealer
 import ./game/game { Call, Game }
 import ./game/rounds { GameNumber, Puzzle, Round, deal, round_count }
 import ./links
@@ -57,8 +57,7 @@ action deal_ahead() {
 
 // A game and a link to one of its cords both deal by this.
 pub fn deal_in_worker(number: GameNumber, round: Round) -> Puzzle {
-  dealt = await worker.run(() => deal(number, round))
-  dealt else deal(number, round)
+  await dealer.in_worker(() => deal(number, round))
 }
 
 fn next_to_deal() -> (GameNumber, Int)? {

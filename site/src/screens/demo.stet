@@ -1,7 +1,7 @@
 // The first screen's picture: a pair of twins that are pulled, and then tangled up again.
+import ../frames { Stopwatch, frames_pulled, prefers_stillness }
 import ../game/rounds { Puzzle }
 import ../tangles/tangler { tangle }
-import ./frames { Stopwatch, frames_pulled, prefers_stillness }
 import ./mat { Mat, frames_to_pull }
 
 const rest = 1.8s

@@ -1,8 +1,8 @@
 // A round while it's open: the cord, the clock and the two answers.
 import widgets/shortcuts { Command, KeyCaps }
+import ../frames { Stopwatch }
 import ../game/game { Call }
 import ../game/rounds { Puzzle }
-import ./frames { Stopwatch }
 import ./mat { Mat }
 import ./readiness { readiness }
 

@@ -1,9 +1,9 @@
 // A round once it's answered: the cord is pulled, and then the player can go back and forth.
 import icons { Icon }
+import ../frames { Stopwatch, frames_pulled, prefers_stillness }
 import ../game/game { Call, is_right }
 import ../game/rounds { GameNumber, Puzzle, Round }
 import ../game/words
-import ./frames { Stopwatch, frames_pulled, prefers_stillness }
 import ./mat { Mat, frames_to_pull }
 import ./readiness { readiness }
 import ./share { Share }

@@ -1,3 +1,5 @@
+// The timing of the clock, and of a cord as it's pulled or lifted.
+
 // A hidden tab gets no frames, and the time that it was hidden for shouldn't count.
 const longest_frame_ms = 250.0
 
