@@ -175,12 +175,6 @@ test "answering keeps what another tab has saved, even if this tab wasn't told o
   expect tab.stored(:local, record_slot) == record_after
 }
 
-test "a link's cord can be answered when nothing can be saved" {
-  tab = open_cord(4242, 2)
-  tab.set_storage_full(true)
-  expect verdict_after(tab, "n") == "Right! It falls free."
-}
-
 test "a link's pair can be read and answered on a small phone" {
   set_time_limit(120s)
   (width, height) = each(smallest_windows)

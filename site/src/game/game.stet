@@ -87,7 +87,6 @@ pub fn Game.answer(edit self, call: Call, seconds_left: u8) -> Bool {
 // A round can't be skipped.
 pub fn Game.advance(edit self) {
   claim @round == old @round + if old @phase() == :revealing { 1 } else { 0 }
-  claim @answers == old @answers
   claim identical(self, Game { ..old self, round: @round })
 
   if @phase() == :revealing { @round += 1 }

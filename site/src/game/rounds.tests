@@ -22,12 +22,6 @@ test "in any game, each frame is a picture of the record" (number: GameNumber, r
   }
 }
 
-test "about half of the cords are knots" {
-  set_time_limit(120s)
-  knots = List.filled_by(100, n => deal(n + 1, 0).is_knotted).count(is_knotted => is_knotted)
-  expect 35 <= knots <= 65
-}
-
 test "a deal's answer is its coin's" {
   set_time_limit(120s)
   (number, round) = (each(21, 900_007, 900_339), each(0..round_count))

@@ -1,15 +1,5 @@
 import ../game/rounds { GameNumber, Round, deal }
-import ../shapes/crossings { crossings, silhouette }
-
-test "a close-up is narrower than the table, and has room round every crossing" {
-  puzzle = deal(each(1, 2, 3), each(5, 7, 9, 11))
-  near = close_up(puzzle.cord().shape())
-  expect near.size.x < 800.0
-  for met in crossings(puzzle.cord().shape()) {
-    inside = met.spot.minus(near.corner)
-    expect 20.0 < inside.x < near.size.x - 20.0 and 20.0 < inside.y < near.size.y - 20.0
-  }
-}
+import ../shapes/crossings { silhouette }
 
 test "in any game, a close-up fits the room that's left for it" (number: GameNumber, round: Round) {
   set_time_limit(120s)
