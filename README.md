@@ -1,50 +1,85 @@
 # Knot or No Knot
 
-A tangled pair of earphones lies on a mat. You have a few seconds to say whether pulling the ends will leave a knot, and then you watch it tighten or fall free.
+A tangled pair of earphones lies on a mat. You have a few seconds to say whether pulling the ends will leave a knot, and then you watch it tighten or fall free. The game trains your eye for knots, and shows you which kinds of loop you mistake for them.
 
-- A game is 12 rounds, from 4 crossings up to 12. Answer with the buttons, or with K and N.
-- Four of the later rounds show near twins that differ at one crossing. Pick the knot, with A or B.
-- After each answer the cord is pulled. Drag the slider to go back and forth, or ask to see the cord's twin.
-- A question or a reveal ignores presses for its first 350 ms, since those were meant for the screen before.
-- The button that leaves a reveal also drops any press that begins within 350 ms of the verdict's first appearing, since that was meant for "Skip". It gets the focus at once, unless the slider was used.
-- A right answer scores 100, and 10 for each whole second left. You can also play with no clock, which sets no best score. The clock stops while the tab is hidden.
-- The results show how often you took a free cord for a knot, by its round's kind of loop: curls, twists, folds, coils or slip loops. Only free cords that you answered in time count. The counts, your best score and which games you've played are kept in your browser.
-- "Practice" works at one kind of loop, through five levels, and lets you lift loops off a cord with L.
-- "Challenge a friend" copies a link that deals the same cords. Reloading leaves the game that you're in.
-- "Share this cord" copies a link to just one round of it.
-- If the browser couldn't save an answer, its verdict says "Your changes couldn't be saved on this device." So does the report of loops, if the last save of the record or of the levels failed. A question never has that warning.
+## Run it and play
 
-It's written in Stet, whose pages are experimental. It has only been tried in Chromium, and it can't be played without seeing the picture.
+The game is a web page, written in Stet. Run this in the project's folder:
 
-    stet run --watch    # serves it at http://127.0.0.1:8080
-    stet test           # with --scripts, also test/*.mjs, which need node and Chromium
+    stet run --watch
+
+Then try one cord:
+
+1. Open http://127.0.0.1:8080/?game=4242&round=2. The top says "Game 4242 · round 2", and the page asks "Will it pull into a knot?"
+2. Look at each crossing. The broken strand is the one underneath.
+3. Press N for "No knot". The cord is pulled, and the verdict is "Right! It falls free.", with "It was all folds and slack, one crossing away from an overhand knot."
+4. Drag the slider to go back and forth, or press "Show its twin" to see that knot.
+
+Press "Back to the start" and then "Play" for a whole game. You can answer with the buttons, or with K and N. When a round shows two cords, you pick the knot with A or B.
+
+These commands check the game and ship it:
+
     stet prove
-    stet release        # writes the site to site/dist
+    stet test --scripts   # needs node and Chromium
+    stet release          # writes the site to site/dist
 
-## Replays, mistakes and links
+## How sure you can be
 
-**A replay doesn't count.** A game is a replay if, when it's started, this browser has already answered a round of that game number, with or without the clock. Running out of time is an answer. A replay is played and scored as usual, but sets no best score and changes no loop's counts. Its link's first screen and its results both say so.
-- "Forget my record" also forgets which games were played. A record from before replays were noted has no games played.
-- A game is settled as a replay or not when it starts. So two tabs that both start it before either answers will both count.
-- A game that was left partway is a replay from then on, and so is a random game that happens to have a played one's number.
-- Only this browser's record is asked, so the first play of a friend's link counts, and so does a game whose earlier answers couldn't be saved. A best score that's edited by hand is believed, however large.
+- **It's proved** that a cord's recorded moves guarantee its answer, and that no moves can untie a cord that's called a knot. The arithmetic of a round's points, the record and the levels is proved too.
+- **It's checked on every deal** that the tangle's shape agrees with its moves, that its crossings are far enough apart to read, and that a knot and its free twin differ at just one crossing.
+- **It's only tested** that the page shows all this truly: the picture, the verdict, the layout, and what each button and key does. So are the clock, saving and the fairness of the random draws.
 
-**The page doesn't say what fooled you.** A mistake is counted under its round's kind of loop, but a count can't say which loop fooled the player. Every free cord also holds its twin's knot with one crossing switched, which can look like a fold or a slip loop, and the twins of a pair have the same loops. So a reveal only says which loops the cord had.
+The proofs trust the code that finds a shape's crossings and measures their angles and distances, which is only tested. No proof says that the code always finishes, so it's also only tested that the search for a tangle succeeds.
 
-**A link needn't outlast a new version.** It holds only the game's number and any round, so a version with a changed tangler can deal it different tangles. That number would still be a replay for anyone who had played it.
+Below, a rule is proved or checked only where it says so, and the others are at most tested. Where a rule is checked on every deal, it's also proved that no puzzle is dealt without passing that check.
 
-## Sharing one cord
+## The rules
 
-In the results, a cord that's picked to pull again has "Share this cord". It copies the game's link with the round added, counting from 1, as in `?game=4242&round=10`, and shows the link until that cord is closed. A press on the link selects all of it. Practice cords have no link.
+### Tangles and their answers
 
-Such a link opens straight on that round's question, with no clock, points or lifting. After the verdict, "Back to the start" opens the ordinary first screen and leaves the link behind. Opening the link again asks the same question again.
-- A round that isn't written as a whole number from 1 to 12 is ignored, which leaves an ordinary link to the game. A round without a valid game opens the ordinary first screen.
-- Answering never changes the best score, the counts or the levels.
-- **Answering does make that game a replay,** since this browser has then answered one of its rounds. Otherwise twelve links would give away every answer of a game that still counted. Only looking at the question marks nothing, as in a game.
+Every tangle is made twice. One *twin* starts as an overhand, figure-eight or figure-nine knot. The other starts straight, and is worked into the same shape with one crossing switched. Then the same loops are pulled out of both. A random draw, the *coin*, decides whether a lone cord, or cord A of a pair, is the knot. These rules hold in games, links and practice.
 
-## Practice
+A cord's shape is a string of points, called *beads*, on a *table*. A *motion* is one step of the tangling, drawn as 42 *frames*, and a *scene* is all that the page is given to draw one frame from.
 
-"Practice" on the first screen opens the report of loops. There and in the results, each kind has its level and a button. Practice deals new random cords of that kind, with no clock, points or last round. Level 5 deals pairs, and the others single cords, with this many crossings:
+Each motion is looked at in every frame, and again between two looks in which a crossing has moved by more than a bead. It's refused unless every change that's seen is one of Reidemeister's three moves. Those moves are recorded, and the *reveal* plays them backward after the answer. A change that comes and goes in one spot between two looks is missed, but it's in no frame that's drawn.
+
+**Every answer is guaranteed by the recorded moves.**
+- Proved: a cord's crossings are what its moves make of a plain cord or a known knot, and the answer that's marked right is true of a lone cord or cord A. That cord B is A's twin is only tested.
+- Proved: each move can be undone, so a free cord's moves lead back to a straight one. No sequence of moves can take a known knot to a plain cord. That these moves are all that a real cord can do is Reidemeister's theorem, which is taken on trust. That the code allows every one of them is only tested.
+- Proved: the motions show just the recorded moves, in order. A question's scene is exactly the tangle that was checked. In a reveal's scenes the moves say which strand is on top, and the last scene has the crossings that the cord began with.
+- Checked on every deal: the tangle crosses itself where its record says, and so does each frame of a motion as it's made.
+- It's only tested that crossings slide and never jump, that each motion starts where the last one ended, and that its frames still match the record when it's played backward or on the other twin. The same goes for drawing the right strand on top, and for the final stamp, "Knot" or "No knot".
+
+**Exactly two strands meet at each crossing, with a readable gap.**
+- Proved: each recorded crossing has one strand over and one under. A question's scene asks for a gap of half a cord width on each side of the upper strand, and no scene asks for less than half of that.
+- Checked on every deal, at the beads: a question's crossings are at least four cord widths apart and no shallower than 40 degrees, strands that don't cross keep two and a half widths apart, and no loop lies round an end. Strands do slide together during a pull.
+- It's only tested that the smoother line that's drawn keeps those angles and distances between crossings, and that the gaps really show.
+
+**Nothing but the crossings gives the answer away.**
+- Checked on every deal: twins have the very same shape, differ at exactly one crossing, and have the number of crossings that's set for their round.
+- Proved: the answer is what the coin says. Until it's pulled, a cord's scene is the same as its twin's but for that one crossing.
+- It's only tested that the coin is fair, that a game's coin is unrelated to its tangle's shape, and that the page adds no hint of its own.
+
+### Games and the record
+
+A game has 12 rounds, from 4 crossings up to 12, and four of the later ones show a pair of twins. You can play with the clock or without it. The clock stops while the tab is hidden, and running out of time is an answer. Reloading leaves the game.
+
+Your *record* has your best score, the games that you've played, and how often you took a free cord for a knot. Those mistakes are counted by the round's kind of loop: curls, twists, folds, coils or slip loops. The results show them in the *report*.
+
+- Proved: a round is answered once and can't be skipped. A right answer scores 100, and 10 for each whole second that the clock says is left. Any other scores nothing, and isn't counted as right. The total is only tested.
+- Proved: recording an answer, with or without the clock, marks its game as played, and no other. A game is a *replay* just when it was marked before it started, and a replay changes neither the best score nor any count.
+- Proved: only finishing a timed first play changes the best score, which becomes the higher of the old best and the new score.
+- Proved: in a first play, each free cord or pair that's answered in time adds one to its loop's count, and is a mistake if the answer was wrong. No other answer changes a count.
+- Proved: loops are ranked by the whole percentage of times that they fooled you, and the one that's named as your weakness has the highest.
+- It's only tested that the page records each answer once, and starts each game from the newest saved record.
+
+A replay is played and scored as usual, and its link's first screen and its results say that it won't count. A game that you left partway is a replay, and so is a random game that happens to have a played one's number. A game that's under way still counts if its cords are then answered in another tab, so two tabs that both start it before either answers will both count. Only this browser's record is asked, so a friend's link counts the first time, and so does a game whose earlier answers couldn't be saved.
+
+A reveal says which loops the cord had, but never what fooled you, since a count can't know that. A pair's twins have the same loops, and a free twin's switched crossing can itself look like a twist, a fold or a slip loop. It's checked on every deal that the knotted twin's loops don't add up to one of those three that isn't its round's kind. How each kind is recognized is only tested.
+
+### Practice
+
+"Practice" on the first screen opens the report, where each kind of loop has its level and a button. Practice deals new random cords of that kind, with no clock, points or last round. Level 5 deals pairs, and the others deal lone cords, with this many crossings:
 
 | Level | Curls | Twists | Folds | Coils | Slip loops |
 |-|-|-|-|-|-|
@@ -54,139 +89,80 @@ Such a link opens straight on that round's question, with no clock, points or li
 | 4 | 7 | 8 | 10 | 10 | 11 |
 | 5 | 8 | 8 | 12 | 12 | 12 |
 
-**Levels.** A run of three right answers goes up a level, or at level 5 masters the kind. A wrong answer goes down one, never below 1. Either starts the run again. Mastery stays marked. The top of the page changes only with the verdict.
+It's checked on every deal that a cord suits the kind and the level that its answer counts at. That the code's table is this one is only tested. It's proved that the tangle doesn't depend on the coin. The coin and the tangle's seed come from the browser's random numbers, which are taken on trust.
 
-**Lifting.** While a question is open, "Lift a loop" or L pulls out the loop that was made last, on both twins of a pair, until only the bare knot or its lookalike is left. A press during a lift is ignored. Once a lift has begun, a right answer leaves the level and the run alone, and a wrong one counts as usual. The pull goes on from where the lifting got to. Games have no lifting.
+**Three right answers in a row go up a level.**
+- Proved: within one visit, a level rises by one, and only after a run of three unaided right answers at that level. At level 5 such a run masters the kind. Either starts the run again. That practice counts each such answer just once, by the proved code, is only tested.
+- Proved: a cord is answered once. A wrong answer ends the run and goes down one level, never below 1. Once a lift has begun, a right answer changes neither.
+- The top of the page changes only with the verdict. "Stop practicing" goes back to the report that you started from, which may be a game's results, and an unanswered cord counts neither way.
 
-**Leaving and saving.** "Stop practicing" goes back to the report that practice was started from, which may be a game's results. It takes a press at once, even in the first 350 ms of a screen or a verdict. An unanswered cord counts neither way. Levels and mastery are saved with each answer that counts, before its verdict. Runs aren't saved. "Forget my record" clears levels and mastery too.
-- Between two tabs, the level saved last stands. A tab keeps to the level at its top, and each answer that counts there saves that kind's level, even if it hasn't changed. So the saved level can jump to that tab's, even after the record was forgotten in another.
-- Such an answer leaves the other kinds alone, and neither takes a mastery away nor brings a forgotten one back.
+**Lifting a loop never gives the answer away.** While a question is open, "Lift a loop" or L pulls out the loop that was made last, on both twins of a pair, until only the bare knot or its lookalike is left. A press during a lift is ignored, and the pull goes on from where the lifting got to. Only practice has lifting.
+- Checked on every deal: at every frame that lifting can reach, the twins have the same shape and differ at just one crossing. Each *stop*, where a lift ends, passes a question's check of readability, and the last has as many crossings as the bare knot. Every lift is checked not to go past those frames.
+- Proved: at each of those frames, a cord's scene is the same as its twin's but for one crossing, and has full gaps.
+- It's only tested that a lift takes one loop and ends at a stop with a close-up of its own, and that the page reports each lift and adds no hint.
 
-## How a tangle is made
+### Links
 
-Every tangle is made twice. One twin starts as an overhand, figure-eight or figure-nine knot. The other starts straight, and is worked into the same shape with one crossing switched. Then the same loops are pulled out of both, and a coin decides which you see.
+In the results, "Challenge a friend" copies a link that deals the same game. You can also pick a cord to pull it again, and "Share this cord" then copies a link to just that round, counting from 1. The link is shown until the cord is closed, it covers nothing, and one press selects all of it. Practice cords have no link.
 
-The code that pulls out loops only proposes motions. Each is watched at every frame, and again between any two looks in which a crossing has moved by more than a bead. It's refused unless every change that's seen is one of the three Reidemeister moves. Those moves are recorded, and the reveal plays them backward. A change that comes and goes in one spot, between two looks, isn't seen, and is in no frame that's drawn.
+A cord's link opens straight on its question, with no clock or points, and asks it again each time that it's opened. "Back to the start" leaves the link behind. A round that isn't a whole number from 1 to 12 is ignored, which leaves a link to the game. A round without a valid game opens the first screen.
 
-## The rules that it keeps
+- Proved: a round's tangle, its answer and the order of its twins follow from the game's number and the round alone. A link's round is read back as it was written, and only 1 to 12 is accepted. It's only tested that the page writes and deals by those numbers, and lays the cords out just as the game did.
+- Proved: recording a shared cord's answer marks its game as played, and changes nothing else in the record. The compiler checks that the answer saves in no other way. It's only tested that the page makes just this change, to the newest record, and leaves the levels alone.
+- So answering makes that game a replay, or twelve links could give away a game that still counted. Only looking at a question marks nothing, here or in a game.
 
-Some words that are used below:
-- A cord's shape is a string of points, called *beads*, that lie on a *table*.
-- A *motion* is one step of the tangling, such as making a loop. It's drawn as 42 *frames*.
-- A *scene* is what the page is given to draw one frame from.
-- The *coin* is the random draw that decides whether a lone cord, or cord A of a pair, is the knot.
+### Saving
 
-These gaps are shared by all the rules:
-- No proof says what the page shows, or what a button or a key does. So the picture, the verdict and the words of the final stamp, "Knot" or "No knot", are only tested.
-- Finding a shape's crossings, and measuring their angles and distances, is only tested. The proofs trust those findings.
-- No proof says that the code always finishes. That the search for a tangle succeeds is only tested.
+The record and the levels are kept in your browser, under separate keys. Practice never changes the record, and a game never changes a level. "Forget my record" clears both, with the games that you've played and your mastery.
 
-**Every answer is guaranteed by the recorded moves.**
-- Proved: each cord's crossings are what its recorded moves make of a plain cord or a known knot. The answer that's marked right is true of a lone cord, and of cord A in a pair. That cord B is A's twin, so that just one of them is a knot, is only tested.
-- Proved: each move can be undone by its opposite, so a free cord's moves lead back to a straight one.
-- Proved: no sequence of these moves, however long, can take a known knot to a plain cord. The proof is by Fox colorings. That Reidemeister's moves are all that a real cord can do is his theorem, which is taken on trust. That the code allows every one of them is only tested.
-- Proved: the moves that a cord's motions show are just those in its record, in the same order. The question's scene is exactly the tangle that was checked. In each scene of the reveal, the moves say which strand is on top, and the last scene has the crossings that the cord began with.
-- Checked on every deal: the tangle's shape crosses itself where its record says, and so does every frame of a motion as it's watched. It's proved that nothing gets by without those checks.
-- Only tested: that crossings slide from frame to frame and never jump, that a motion's frames still match the record when it's played backward or on the other twin, that each motion starts where the last one ended, and that the SVG has the right strand on top. The tests read the drawn lines back, work out their knot determinant, and win whole games that way.
+- Each practice answer that counts is saved before its verdict, but runs aren't saved. Proved: saving an answer sets its kind's level and leaves the other kinds alone. It marks mastery only for a full run at level 5, and never clears it.
+- Between two tabs, the level that's saved last stands. A tab keeps to the level at its top, and saves that even if it hasn't changed. So the saved level can jump by more than one, even after the record was forgotten in another tab. A forgotten mastery doesn't come back that way.
+- A saved record is checked as it's read, and set aside if its counts can't be true. Its best score is believed, however large, and one with no list of games has none played. Levels that can't be read are set aside on their own.
+- If an answer couldn't be saved, its verdict has the line "Your changes couldn't be saved on this device." It covers nothing, and there's nothing to dismiss. The report has it too if the last save of the record or of the levels failed. A question never has it.
 
-**Exactly two strands meet at each crossing, with a readable gap.**
-- Proved: in the record, each crossing has just two strands, one over and one under.
-- Checked on every deal: crossings are at least four cord widths apart and no shallower than 40 degrees, strands that don't cross keep two and a half widths apart, and no loop lies round an end. It's proved that the check holds every question to those numbers, measured at its beads. While a cord is being pulled, its strands do slide together.
-- Proved: a question's scene asks for a gap of half a cord width on each side of the upper strand, and no scene for less than half of that.
-- Only tested: that the smoother line that's drawn keeps the same angle and distance between crossings, and that the gap really shows. test/gaps.mjs plays the built site from screenshots, on five sizes of screen, and fails if a gap is faint or narrow, or if anything covers the tangle.
+### Presses that come too soon
 
-**A question's gaps are at least two pixels wide, in a window of 320 by 568, 375 by 553, 568 by 320 or larger.**
-- Proved: if a cord keeps within the table's margins, its close-up is at most 785 by 657 units, and a gap is 6 of those units. That every cord keeps within them, and that the close-up shows the whole tangle, are only tested.
-- Only tested: that windows of those sizes, and those on each side of where the styles change, have room for a close-up that large, with the clock and the buttons in view.
-- Only tested: in a window where the whole table would have gaps under three pixels, a question is a close-up of its tangle.
-- The rule is for questions. On a small phone the reveal's words and controls take back some of the mat, so its gaps can be narrower.
+A question or a reveal ignores presses for its first 350 ms, since those were meant for the screen before. The button that leaves a reveal also drops any press that begins within 350 ms of the verdict's first appearing, since that was meant for "Skip". It gets the focus at once, unless the slider was used. Only "Stop practicing" always takes a press at once.
 
-**With a browser's font of 16 to 24 pixels, questions and reveals fit all those windows, with no scrolling.**
-- Their text follows the browser where there's room, as at 1024 by 600. Otherwise it's smaller than the browser asks for, but never smaller than with a 16-pixel font. In the three smallest windows it stays at that size.
-- Nothing is promised for a font over 24 pixels.
-- The other screens follow the browser, and scroll. But the results shrink with a cord that's pulled again in front of them, and go back to its tile when it's closed.
-- Only tested: test/large_font_on_phones.mjs plays on phones at 20 and 24 pixels. test/every_font_and_window.mjs tries each kind of question and reveal in about thirty windows at 18 and 24, and in more if it's given the fonts to try.
+### Windows and fonts
 
-**No caption or name covers a crossing or the ring, before or during the pull.**
-- They have a strip along the top of the mat, and the picture below it holds every crossing and the whole ring. Only the final stamp leaves the strip, to lie beside the taut cord.
-- A question that needs the strip's height for its gaps takes it. So on a small mat the cord shifts when it's answered. Otherwise it stays still, but for drawing back a little if the ring needs the room.
-- Only tested: all of this. test/covering.mjs drags the slider through every reveal of a game, in seven windows. test/covering_practice.mjs also tries larger fonts. The ring itself can pass over another crossing as the strands slide together.
+These rules hold in a window of 320 by 568, 375 by 553, 568 by 320 or larger, with the browser's font at 16 to 24 pixels. Nothing is promised for a larger font.
 
-**While a pair's question is open, both names can be read, each on its own cord's mat.**
-- A name may lie over a loose end, but over no part of the tangle. A close-up that takes the strip leaves the name a gutter down its side.
-- When the cords are side by side, each answer's button is under its own cord.
-- Only tested: test/names.mjs checks, in about 150 windows and at each stop of a lift, that nothing is on top of a name and that it's outside all the room that a tangle may take. slow/names.mjs does so for the largest pairs of forty games.
+- **Questions and reveals fit, with no scrolling.** Their text follows the browser's font where there's room, as at 1024 by 600. Elsewhere it's smaller, but never smaller than with a 16-pixel font, and in the three smallest windows it stays at that size. If a verdict or a link doesn't fit, the mat shrinks.
+- **The other screens follow the browser's font, and scroll.** The results shrink behind a cord that's pulled again, and go back to its tile when it's closed.
+- **A question's gaps are at least two pixels wide.** Where the whole table would have gaps under three pixels, a question is a *close-up* of its whole tangle. It's proved that a close-up is at most 785 by 657 units, where a gap is 6, if the cord keeps within the table's margins. That every cord does, and that each window has room for that size, is only tested.
+- **No caption or name covers a crossing, or the ring round the one where twins differ.** They have a strip along the top of the mat, and the picture below holds every crossing and the whole ring. Only the final stamp leaves the strip. A question may take the strip's height for its gaps, so on a small mat the cord shifts when it's answered. Otherwise it stays still, but for drawing back a little if the ring needs room.
+- **While a pair's question is open, both names can be read,** each on its own cord's mat. A name may lie over a loose end, but over no part of the tangle, so a close-up that takes the strip leaves it a gutter. When the cords are side by side, each answer's button is under its own cord.
 
-**The warning of a failed save covers nothing.**
-- It's a line of the verdict, with nothing to dismiss. If it doesn't fit, the mat shrinks.
-- Only tested: test/unsaved.mjs plays a game, a link and practice with storage that works, is full and is blocked. It fails if anything lies on a part of a question or a reveal.
+### Accepted limits
 
-**Only "Stop practicing" can take you past a new verdict in its first 350 ms.**
-- Only tested: with Enter, Space and the pointer, pressed briefly or held, after a pull that ends by itself, by "Skip", by the slider or with reduced motion.
-
-**Knotted and unknotted puzzles are matched in crossing count, and nothing else gives the answer away.**
-- Checked on every deal: twins have the very same shape, differ at exactly one crossing, and have the number of crossings that's set for their round. It's proved that no puzzle is dealt without passing these checks.
-- Proved: until it's pulled, a cord's scene is the same as its twin's but for that one crossing.
-- Proved: a round's answer is what its coin says.
-- Only tested: that the coin is fair, which is tried in every round of all 999,999 games.
-- Only tested: that the page adds no hint of its own. Two games with opposite answers in every round have to show the same words, classes and styles.
-- Only tested: that the coin is unrelated to the tangle's shape. They come from different draws of one random generator, and the first round of 600 games is compared by five measures of shape.
-
-**The score is fair.**
-- Proved: a round is answered once and can't be skipped. A right answer scores 100, and 10 for each second that the clock reports. Any other scores nothing, and isn't counted as right.
-- Proved: in a first play, each free cord or pair that's answered in time adds one to its loop's count, and is a mistake if the answer was wrong. No other answer changes a count.
-- Proved: only finishing a timed first play changes the best score, which becomes the higher of the old best and the new score.
-- Proved: recording an answer marks its game as played, and no other. A game is a replay just when it was marked before it started, and a replay changes neither the best score nor any count. So a game that's under way still counts, even if its cords are then answered in another tab.
-- Only tested: that the page records each answer once, and starts each game from the newest saved record.
-- Proved: loops are ranked by the whole percentage of times that they fooled you, and the one that's named as your weakness has the highest.
-- Checked on every deal: on the knotted twin, a round's loops don't add up to a twist, a fold or a slip loop that isn't its kind, as two curls can to a twist. It's proved that no puzzle is dealt without this check. The free twin's switched crossing can still make one.
-- Checked as a saved record is read: one whose counts can't be true is set aside. Its best score is taken on trust.
-- Only tested: the clock, the total score, how each kind of loop is recognized, and saving.
-
-**All that's said above of answers, gaps, captions and matching holds in practice too.**
-- Checked on every deal: a practice cord has the kind and the number of crossings of the level that its answer counts at, and is a pair just at level 5. It's proved that no other can be asked. That the table is the one above is only tested.
-- Proved: its answer is what its coin says, and its tangle doesn't depend on the coin. The coin and the tangle's seed are two draws of the browser's random numbers.
-- Only tested: that the coin is fair, over 20,000 tosses, and that about half of 300 cords that the page shows are knots. The tests have random numbers of their own, so the browser's are taken on trust.
-- Only tested: that the windows above have room for the largest close-up with "Lift a loop" and "Stop practicing" in view, and for the longest verdicts. Where a verdict doesn't fit, the mat shrinks as it appears. test/gaps.mjs also reads each stop from screenshots, and test/covering_practice.mjs drags through lifted reveals.
-
-**Lifting never gives the answer away.**
-- Checked on every deal: at every frame that lifting can reach, the twins have the same shape and differ at just one crossing. Each *stop*, where a lift ends, passes the same check of readability as a question, and the last has as many crossings as the bare knot.
-- Checked on every lift: it doesn't go past those frames.
-- Proved: at each of them, a cord's scene is the same as its twin's but for one crossing, and has full gaps.
-- Only tested: that the page adds no hint of its own, as by its close-up or its button. A cord and its twin are lifted side by side, and have to show the same words, classes, styles and lines, but for one bridge. Also that a lift takes one loop and ends at a stop, which gets a close-up of its own.
-
-**A level rises by one, only after three unaided right answers at that level with no wrong one between.**
-- Proved: the code that counts runs keeps that rule within one visit, and mastering takes the same run at level 5. That practice counts each unaided right answer by that code, and just once, is only tested.
-- Proved: a cord is answered once. A wrong answer goes down one level, never below 1, and ends the run. A right one after a lift changes neither.
-- Proved: saving an answer that counts sets its kind's level, and leaves the other kinds alone. It marks mastery only for a full run at level 5, and never clears it.
-- With two tabs open, the saved level can move by more than one, since the last save stands.
-- Only tested: that the page reports each lift and answer, saves them, and holds its top back until the verdict.
-
-**Practice never changes the best score, the counts or the played games, and a game never changes a level.**
-- Levels are saved under a key of their own, which only practice and "Forget my record" write. If they can't be read, they're set aside and the rest of the record is kept.
-- Only tested: that each leaves the other's saved text exactly as it was.
-
-**A cord's link shows exactly what that round showed, with A and B in the same order, and has the same right answer.**
-- Proved: a round's tangle, its answer and the order of its twins follow from the game's number and the round alone. A link's round is read back as it was written, and only a number from 1 to 12 is accepted.
-- Only tested: that the page puts those numbers in the address, and deals by them. Every round of two games is compared with its link, line for line, and the cords and answers have to lie in the same places in windows of many sizes. So what's said above of gaps and captions holds for a link too.
-- Only tested: that the link's notice covers nothing. The mat shrinks to make room for it. test/sharing.mjs selects the link in a browser that refuses to copy.
-
-**Answering a shared cord never changes the best score, the counts or the levels.**
-- Proved: recording its answer marks its game as played, and no other, and leaves the rest of the record as it was. That game is a replay whenever it's next started.
-- Checked by the compiler: the code that takes the answer saves in no other way.
-- Only tested: that the page saves just that change, to the newest record, and leaves the levels' saved text as it was.
+- Stet's pages are experimental, and this one has only been tried in Chromium. It can't be played without seeing the picture.
+- The answer keys are Latin letters.
+- A reload leaves the results.
+- A slip loop needn't look doubled.
+- A cord that's pulled again may have narrow gaps, and so may any reveal on a small phone.
+- The ring can pass over another crossing as the strands slide together.
+- With a large font on a phone, the report and the results may scroll sideways.
+- A link holds only numbers, so a new version with a changed tangler can deal it different tangles. That game would still be a replay for anyone who had played it.
 
 ## The code
 
-| In site/src | |
+| In site/src | What it has |
 |-|-|
-| knots/ | Crossings, the moves, and each cord's history. knots/proof/ has the coloring proof |
+| knots/ | Crossings, the moves, and each cord's history. knots/proof/ has the proof by Fox colorings |
 | shapes/ | Curves, where they cross, when they can be read, and how they settle |
 | tangles/ | Making twins, recording their motions, and checking that they can be lifted |
-| game/ | Rounds, scoring, practice and its levels, the player's record, and the page's sentences |
-| pictures/ | The scene, which is all that a picture may know of a cord, and how it's drawn |
-| screens/ | The views |
-| session.stet, memory.stet, links.stet | The game in progress, what's saved, and links to a game or a cord |
-| practice_session.stet, chance.stet | The practice in progress, and its random draws |
+| game/ | Rounds, scoring, practice and its levels, the record, and the page's sentences |
+| pictures/ | The scene, the close-up, and how they're drawn |
+| screens/ | The views and their styles. Read round.css before you change the layout of a question or a reveal |
+| session.stet, practice_session.stet | The game or the practice that's in progress |
+| memory.stet, links.stet | What's saved, and links to a game or a cord |
+| dealer.stet, chance.stet, frames.stet | Dealing in a worker, practice's random draws, and timing |
+| *.tests | The page tests, a file to each subject. Their helpers are in playing.tests, measuring.tests and saved_text.tests |
 
-The page uses Stet's look, icons, dialog and the key caps of shortcuts. It waits for the answer keys on the window, since a shortcuts listener on the question would hear them only while the focus was inside it. It leaves out extra/data_table, since the five kinds of loop are a ranked list of pictures and bars, with nothing to sort or filter. It leaves out toasts, since a copied link has to stay in view in case the copy failed. For a failed save it leaves out both toasts and storage's own notice, since on a phone they lie over the answers.
+The rules have their tests beside them. The page tests play by reading the drawn lines back and working out their knot determinant. The scripts in test/ try the built site in Chromium, and each begins by saying what it checks. slow/names.mjs is a longer search, to run by hand.
+
+The page uses Stet's look, icons, dialog and the key caps of shortcuts. It leaves out these parts:
+- A shortcuts listener would hear the answer keys only while the focus was inside the question, so the page waits for them on the window.
+- extra/data_table has nothing to sort or filter in the report, which is a ranked list of five pictures and bars.
+- Toasts would take away a link that has to stay in view in case the copy failed. They and storage's own notice of a failed save would also lie over the answers on a phone.
